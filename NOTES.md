@@ -1,0 +1,21 @@
+# Notes
+
+## Open questions about the spec
+- **Does wandering count toward a minimum duration?** Here it continues whatever came before it, a
+  breach or a recovery, and its time counts toward that. But a wandering reading never opens or
+  closes an episode: that waits for the next reading that's breaching or recovered.
+- **Are breaches joined before or after they're confirmed?** Before, or a freezer that dips back for
+  a moment every few minutes would never be reported. The recoveries between them don't count toward
+  the minimum duration, so two far-apart spikes don't make a long breach.
+- **What happened between two readings?** The earlier value is taken to hold, however long the
+  silence. But only a breaching reading confirms a breach, so one spike before an outage isn't an
+  episode. A sensor that reports only changes needs its last value repeated.
+
+## Rules that must always hold
+1. Episodes for one limit never overlap.
+2. Each episode is opened once and closed exactly once.
+3. An episode is dated from its first breaching reading, and not from when it was confirmed.
+4. Wandering between the trigger level and the recovery level never opens or closes an episode.
+5. A breach that lasts long enough is never missed, and a shorter one is never reported.
+6. A brief recovery never splits an episode, and a lasting one always does.
+7. An episode's peak, worst level and excess are those of its own readings, with none left out.
