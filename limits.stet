@@ -1,0 +1,53 @@
+// What a user declares, and where a value stands against it.
+
+part of excursions
+
+// A measurement or a level, in the user's own unit. It's exact, so a reading that equals a level is
+// never pushed across it by rounding.
+pub type Value = Decimal(6)
+
+// Which side of a level is the bad one.
+pub type Side = above | below
+
+// A breach begins with a value beyond `trigger`, and goes on until one is back at `recovery` or
+// better. It's confirmed once it has lasted `min_duration`.
+pub data Level { trigger: Value, recovery: Value, min_duration: Duration = 0s }
+
+// One side of the range that a value should stay in.
+pub data Limit { side: Side, warning: Level }
+
+// Why a limit was refused.
+pub type BadLimit = recovery_beyond_trigger | negative_duration
+
+pub BadLimit is Shown {
+  fn text(self) -> Text {
+    match self {
+      :recovery_beyond_trigger => "a recovery level is beyond its trigger level"
+      :negative_duration => "a duration is negative"
+    }
+  }
+}
+
+// Where a value stands against one level.
+type Zone = breaching | wandering | recovered
+
+fn Side.is_beyond(self, value: Value, mark: Value) -> Bool {
+  match self {
+    :above => value > mark
+    :below => value < mark
+  }
+}
+
+fn Level.zone(self, side: Side, value: Value) -> Zone {
+  if side.is_beyond(value, @trigger) { return :breaching }
+  if side.is_beyond(value, @recovery) { :wandering } else { :recovered }
+}
+
+// Returns what's wrong with the limit, or none if it can be monitored.
+fn Limit.problem(self) -> BadLimit? { @warning.problem(@side) }
+
+fn Level.problem(self, side: Side) -> BadLimit? {
+  // One value could then be both a breach and a recovery.
+  if side.is_beyond(@recovery, @trigger) { return :recovery_beyond_trigger }
+  if @min_duration < 0s { :negative_duration } else { none }
+}

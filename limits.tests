@@ -1,0 +1,30 @@
+const too_warm = Level { trigger: -18, recovery: -20 }
+const too_cold = Level { trigger: 2, recovery: 3 }
+
+test "a value at the trigger isn't a breach, and one at the recovery level has recovered" {
+  expect too_warm.zone(:above, -17.999999) == :breaching
+  expect too_warm.zone(:above, -18) == :wandering
+  expect too_warm.zone(:above, -19.999999) == :wandering
+  expect too_warm.zone(:above, -20) == :recovered
+}
+
+test "a lower limit is the mirror image" {
+  expect too_cold.zone(:below, 1.999999) == :breaching
+  expect too_cold.zone(:below, 2) == :wandering
+  expect too_cold.zone(:below, 2.999999) == :wandering
+  expect too_cold.zone(:below, 3) == :recovered
+}
+
+test "a recovery level may equal its trigger, but not be beyond it" {
+  expect Limit { side: :above, warning: too_warm }.problem() is none
+  expect Limit { side: :below, warning: too_cold }.problem() is none
+  expect Limit { side: each(Side.all), warning: Level { trigger: 1, recovery: 1 } }.problem()
+    is none
+  expect Limit { side: :below, warning: too_warm }.problem() == :recovery_beyond_trigger
+  expect Limit { side: :above, warning: too_cold }.problem() == :recovery_beyond_trigger
+}
+
+test "a negative duration is refused" {
+  warning = Level { ..too_warm, min_duration: -1us }
+  expect Limit { side: :above, warning }.problem() == :negative_duration
+}
