@@ -1,0 +1,78 @@
+const freezer = Limit {
+  side: :above,
+  warning: Level { trigger: -18, recovery: -20, min_duration: 10m },
+}
+
+fn minute(n: Int) -> Moment { Moment.epoch() + n * 1m }
+
+fn reading(n: Int, value: Value) -> Reading { Reading { at: minute(n), value } }
+
+fn span(episode: Episode) -> Text {
+  end = episode.end.map(at => "{at.seconds() / 60}") else ""
+  "{episode.start.seconds() / 60}..{end}"
+}
+
+// Feeds in (minute, value) pairs, and tells what happened at which minute.
+fn story(limit: Limit, series: [(Int, Value)]) -> Text {
+  var monitor = Monitor.new(limit), lines = List<Text>()
+  for (n, value) in series {
+    for event in monitor.add(reading(n, value)) {
+      lines.push(match event {
+        :opened(episode) => "{n} opened {span(episode)}"
+        :closed(episode) => "{n} closed {span(episode)}"
+      })
+    }
+  }
+
+  if monitor.finish() is some(episode) { lines.push("finished {span(episode)}") }
+  lines.join(", ")
+}
+
+test "an episode opens once it has lasted, and is dated from its first breaching reading" {
+  series: List<(Int, Value)> = [(0, -19), (5, -17), (14, -17), (15, -17), (20, -17), (30, -20)]
+  expect story(freezer, series) == "15 opened 5.., 30 closed 5..30"
+}
+
+test "a short breach is forgotten" {
+  expect story(freezer, [(0, -17), (9, -17), (10, -21), (11, -17), (20, -17), (21, -21)]) == ""
+}
+
+test "one spike before a long silence isn't an episode" {
+  expect story(freezer, [(0, 30), (600, -21)]) == ""
+}
+
+test "with no minimum duration, the first breaching reading opens the episode" {
+  limit = Limit { side: :below, warning: Level { trigger: 2, recovery: 3 } }
+  expect story(limit, [(0, 2), (1, 1.9), (2, 2.5), (3, 3)]) == "1 opened 1.., 3 closed 1..3"
+}
+
+test "wandering opens nothing, even after a breaching reading" {
+  expect story(freezer, [(0, -19), (60, -18), (120, -19)]) == ""
+  expect story(freezer, [(0, -17), (5, -19), (60, -19), (120, -21)]) == ""
+}
+
+test "a freezer that hovers around its limit has one episode" {
+  series = List.filled_by(200, n => (n, if n % 2 == 0 { Value.units(-17_900_000) } else { -18.1 }))
+  expect story(freezer, series) == "10 opened 0.., finished 0.."
+}
+
+test "readings may share a time, and count in the order given" {
+  limit = Limit { side: :above, warning: Level { trigger: 0, recovery: 0 } }
+  expect story(limit, [(7, 1), (7, 0), (7, 1)])
+    == "7 opened 7.., 7 closed 7..7, 7 opened 7.., finished 7.."
+}
+
+test "a reading that goes back in time is refused, and changes nothing" {
+  var monitor = Monitor.new(freezer)
+  _ = monitor.add(reading(0, -17))
+  _ = monitor.add(reading(10, -17))
+  before = monitor.current()
+  expect before is not none
+  expect monitor.add(reading(9, -25)) fails OutOfOrder { at: minute(9), previous: minute(10) }
+  expect monitor.add(reading(9, -25)) fails OutOfOrder { at: minute(9), previous: minute(10) }
+  expect monitor.current() == before
+}
+
+test "a monitor can't be made for a bad limit" {
+  expect Monitor.new(Limit { ..freezer, side: :below }) fails :recovery_beyond_trigger
+}
