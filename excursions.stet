@@ -2,7 +2,7 @@
 
 pub module
 
-part limits
+part limits, breaches
 
 pub data Reading { at: Moment, value: Value }
 
@@ -28,9 +28,6 @@ pub OutOfOrder is Shown {
 // episode a second time.
 pub unique type Monitor { limit: Limit, latest: Reading?, breach: Breach? }
 
-// A breach that hasn't recovered yet.
-type Breach { start: Moment, is_confirmed: Bool = false }
-
 pub fn Monitor.new(limit: Limit) -> Monitor fails BadLimit {
   if limit.problem() is some(problem) { fail problem }
   Monitor { limit, latest: none, breach: none }
@@ -44,30 +41,29 @@ pub fn Monitor.add(edit self, reading: Reading) -> List<Event> fails OutOfOrder 
   }
 
   @latest = reading
-  match @limit.warning.zone(@limit.side, reading.value) {
-    :wandering => []
-    :recovered => {
-      breach = @breach.take() else return []
-      if breach.is_confirmed {
-        [:closed(Episode { start: breach.start, end: reading.at })]
-      } else {
-        []
-      }
-    }
-    :breaching => {
-      start = @breach?.start else reading.at
-      was_confirmed = @breach?.is_confirmed else false
-      is_confirmed = reading.at - start >= @limit.warning.min_duration
-      @breach = Breach { start, is_confirmed }
-      if is_confirmed and not was_confirmed { [:opened(Episode { start, end: none })] } else { [] }
-    }
+  zone = @limit.warning.zone(@limit.side, reading.value)
+  var events = List<Event>()
+  if @breach?.ending(zone, reading.at, @limit.min_recovery) is some(end) {
+    if @current() is some(episode) { events.push(:closed(Episode { ..episode, end })) }
+    @breach = none
   }
+
+  if @breach is none and zone == :breaching { @breach = Breach { start: reading.at } }
+
+  was_open = @current() is not none
+  if edit @breach is some(breach) {
+    breach.advance(zone, reading.at, @limit.warning.min_duration)
+  }
+
+  if not was_open and @current() is some(episode) { events.push(:opened(episode)) }
+  events
 }
 
-// Returns the episode that has been opened and not yet closed, as of the latest reading.
+// Returns the episode that has been opened and not yet closed, as of the latest reading. It
+// has an end during a recovery that may yet turn out to be brief.
 pub fn Monitor.current(self) -> Episode? {
   breach = try @breach
-  if breach.is_confirmed { Episode { start: breach.start, end: none } } else { none }
+  if breach.is_confirmed { Episode { start: breach.start, end: breach.recovered_at } } else { none }
 }
 
 // Ends the series. If an episode is still open, this closes it as it stands and returns it.

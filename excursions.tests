@@ -76,3 +76,41 @@ test "a reading that goes back in time is refused, and changes nothing" {
 test "a monitor can't be made for a bad limit" {
   expect Monitor.new(Limit { ..freezer, side: :below }) fails :recovery_beyond_trigger
 }
+
+const patient = Limit { ..freezer, min_recovery: 30m }
+
+test "a brief recovery is joined, and a lasting one closes the episode as of when it began" {
+  series: List<(Int, Value)> = [
+    (0, -17),
+    (10, -17),
+    (20, -21),
+    (49, -17),
+    (50, -21),
+    (79, -21),
+    (80, -21),
+  ]
+  expect story(patient, series) == "10 opened 0.., 80 closed 0..50"
+}
+
+test "a breach after a lasting recovery is a new episode" {
+  series: List<(Int, Value)> = [(0, -17), (10, -17), (20, -21), (50, -17), (60, -17)]
+  expect story(patient, series) == "10 opened 0.., 50 closed 0..20, 60 opened 50.., finished 50.."
+}
+
+test "short breaches add up when only brief recoveries part them" {
+  series: List<(Int, Value)> = [(0, -17), (6, -21), (7, -17), (10, -17), (11, -17)]
+  expect story(patient, series) == "11 opened 0.., finished 0.."
+}
+
+test "the recovery between two spikes doesn't count as time in breach" {
+  expect story(patient, [(0, -17), (1, -21), (25, -17), (26, -21), (99, -21)]) == ""
+}
+
+test "wandering after a recovery neither closes the episode nor restarts the recovery" {
+  series: List<(Int, Value)> = [(0, -17), (10, -17), (20, -21), (25, -19), (500, -19), (501, -21)]
+  expect story(patient, series) == "10 opened 0.., 501 closed 0..20"
+}
+
+test "a series that stops during a brief recovery ends its episode there" {
+  expect story(patient, [(0, -17), (10, -17), (20, -21)]) == "10 opened 0.., finished 0..20"
+}

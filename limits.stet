@@ -14,7 +14,12 @@ pub type Side = above | below
 pub data Level { trigger: Value, recovery: Value, min_duration: Duration = 0s }
 
 // One side of the range that a value should stay in.
-pub data Limit { side: Side, warning: Level }
+pub data Limit {
+  side: Side,
+  warning: Level,
+  // Breaches are joined if the recovery between them is shorter than this.
+  min_recovery: Duration = 0s,
+}
 
 // Why a limit was refused.
 pub type BadLimit = recovery_beyond_trigger | negative_duration
@@ -44,7 +49,10 @@ fn Level.zone(self, side: Side, value: Value) -> Zone {
 }
 
 // Returns what's wrong with the limit, or none if it can be monitored.
-fn Limit.problem(self) -> BadLimit? { @warning.problem(@side) }
+fn Limit.problem(self) -> BadLimit? {
+  if @min_recovery < 0s { return :negative_duration }
+  @warning.problem(@side)
+}
 
 fn Level.problem(self, side: Side) -> BadLimit? {
   // One value could then be both a breach and a recovery.

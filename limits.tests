@@ -27,4 +27,6 @@ test "a recovery level may equal its trigger, but not be beyond it" {
 test "a negative duration is refused" {
   warning = Level { ..too_warm, min_duration: -1us }
   expect Limit { side: :above, warning }.problem() == :negative_duration
+  expect Limit { side: :above, warning: too_warm, min_recovery: -1us }.problem()
+    == :negative_duration
 }
