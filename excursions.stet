@@ -2,7 +2,7 @@
 
 pub module
 
-part limits, breaches
+part limits, breaches, excess
 
 pub data Reading { at: Moment, value: Value }
 
@@ -12,6 +12,11 @@ pub data Episode {
   start: Moment,
   // The time of the reading that began the recovery, or none if the value hasn't recovered.
   end: Moment?,
+  // The reading that went furthest beyond the limit, or the first of them if several tie.
+  peak: Reading,
+  // How far the value was beyond the warning trigger, and for how long. Each reading is taken to
+  // hold until the next.
+  excess: Excess,
 }
 
 // What a reading changed. Each case holds the episode as it stands after that reading.
@@ -26,45 +31,60 @@ pub OutOfOrder is Shown {
 
 // Follows one series of readings against one limit. It's unique, since a copy could close the same
 // episode a second time.
-pub unique type Monitor { limit: Limit, latest: Reading?, breach: Breach? }
+pub unique type Monitor { limit: Limit, latest: Reading?, candidate: Candidate? }
+
+// What's known of an episode, from its first breaching reading on. It's dropped without an event if
+// it ends before it's confirmed.
+type Candidate { warning: Breach, peak: Reading, excess: Excess = Excess {} }
 
 pub fn Monitor.new(limit: Limit) -> Monitor fails BadLimit {
   if limit.problem() is some(problem) { fail problem }
-  Monitor { limit, latest: none, breach: none }
+  Monitor { limit, latest: none, candidate: none }
 }
 
 // Takes the next reading, and returns what it changed, in order. Readings may share a time. One
 // that goes back in time is refused, and changes nothing.
 pub fn Monitor.add(edit self, reading: Reading) -> List<Event> fails OutOfOrder {
-  if @latest is some(latest) and reading.at < latest.at {
-    fail OutOfOrder { at: reading.at, previous: latest.at }
+  if @latest is some(latest) {
+    if reading.at < latest.at { fail OutOfOrder { at: reading.at, previous: latest.at } }
+    if edit @candidate is some(candidate) {
+      candidate.excess.units += @limit.excess_units(latest, reading.at)
+    }
   }
 
   @latest = reading
   zone = @limit.warning.zone(@limit.side, reading.value)
   var events = List<Event>()
-  if @breach?.ending(zone, reading.at, @limit.min_recovery) is some(end) {
+  if @candidate?.warning.ending(zone, reading.at, @limit.min_recovery) is some(end) {
     if @current() is some(episode) { events.push(:closed(Episode { ..episode, end })) }
-    @breach = none
+    @candidate = none
   }
 
-  if @breach is none and zone == :breaching { @breach = Breach { start: reading.at } }
+  if @candidate is none and zone == :breaching {
+    @candidate = Candidate { warning: Breach { start: reading.at }, peak: reading }
+  }
 
   was_open = @current() is not none
-  if edit @breach is some(breach) {
-    breach.advance(zone, reading.at, @limit.warning.min_duration)
-  }
-
+  if edit @candidate is some(candidate) { candidate.advance(@limit, reading) }
   if not was_open and @current() is some(episode) { events.push(:opened(episode)) }
   events
 }
 
 // Returns the episode that has been opened and not yet closed, as of the latest reading. It
 // has an end during a recovery that may yet turn out to be brief.
-pub fn Monitor.current(self) -> Episode? {
-  breach = try @breach
-  if breach.is_confirmed { Episode { start: breach.start, end: breach.recovered_at } } else { none }
-}
+pub fn Monitor.current(self) -> Episode? { (try @candidate).episode() }
 
 // Ends the series. If an episode is still open, this closes it as it stands and returns it.
 pub fn Monitor.finish(take self) -> Episode? { @current() }
+
+// Takes in a reading that doesn't end the candidate.
+fn Candidate.advance(edit self, limit: Limit, reading: Reading) {
+  if limit.side.is_beyond(reading.value, @peak.value) { @peak = reading }
+  zone = limit.warning.zone(limit.side, reading.value)
+  @warning.advance(zone, reading.at, limit.warning.min_duration)
+}
+
+fn Candidate.episode(self) -> Episode? {
+  if not @warning.is_confirmed { return none }
+  Episode { start: @warning.start, end: @warning.recovered_at, peak: @peak, excess: @excess }
+}

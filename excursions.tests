@@ -114,3 +114,47 @@ test "wandering after a recovery neither closes the episode nor restarts the rec
 test "a series that stops during a brief recovery ends its episode there" {
   expect story(patient, [(0, -17), (10, -17), (20, -21)]) == "10 opened 0.., finished 0..20"
 }
+
+// Returns the one episode of a series, which must stay open to the end.
+fn last_episode(limit: Limit, readings: [Reading]) -> Episode {
+  var monitor = Monitor.new(limit)
+  for next in readings { _ = monitor.add(next) }
+  monitor.finish() else panic("no episode is open")
+}
+
+test "the peak and the excess include the time before confirmation, and every joined breach" {
+  episode = last_episode(patient, [
+    reading(0, -12),  // 6 degrees for 2 minutes
+    reading(2, -19),
+    reading(10, -17),  // 1 degree for 10 minutes
+    reading(20, -30),
+    reading(25, -12),  // 6 degrees for 3 minutes
+    reading(28, -21),
+  ])
+
+  expect episode.peak == reading(0, -12)
+  expect episode.excess.to_float(1m) == 40.0
+  expect episode.excess.to_float(1s) == 2400.0
+}
+
+test "a forgotten spike leaves nothing in the next episode" {
+  readings = [reading(0, 20), reading(1, -21), reading(2, -17), reading(12, -16)]
+  episode = last_episode(freezer, readings)
+  expect episode.peak == reading(12, -16) and episode.excess.to_float(1m) == 10.0
+}
+
+test "under a lower limit, the peak is the lowest reading and the excess is positive" {
+  limit = Limit { side: :below, warning: Level { trigger: 2, recovery: 3 } }
+  episode = last_episode(limit, [reading(0, 1.5), reading(60, -1), reading(120, 2.5)])
+  expect episode.peak == reading(60, -1) and episode.excess.to_float(1h) == 3.5
+}
+
+test "the widest breach for the longest time has an exact excess" {
+  (lowest, highest) = (Value.units(Int.min_value()), Value.units(Int.max_value()))
+  (side, trigger, value) = each((Side.above, lowest, highest), (Side.below, highest, lowest))
+  first = Moment.epoch() - (1 << 59) * 1us
+  last = Moment.epoch() + (1 << 59) * 1us
+  limit = Limit { side, warning: Level { trigger, recovery: trigger } }
+  episode = last_episode(limit, [Reading { at: first, value }, Reading { at: last, value }])
+  expect episode.excess.units == i128(0xffff_ffff_ffff_ffff) * (1 << 60)
+}
