@@ -6,6 +6,8 @@ part limits, breaches, excess
 
 pub data Reading { at: Moment, value: Value }
 
+pub type Severity = warning | critical
+
 // A stretch of time outside a limit.
 pub data Episode {
   // The time of the first breaching reading.
@@ -14,13 +16,17 @@ pub data Episode {
   end: Moment?,
   // The reading that went furthest beyond the limit, or the first of them if several tie.
   peak: Reading,
+  // It's critical only if a breach of that level lasted the level's own minimum duration.
+  worst: Severity,
   // How far the value was beyond the warning trigger, and for how long. Each reading is taken to
   // hold until the next.
   excess: Excess,
 }
 
 // What a reading changed. Each case holds the episode as it stands after that reading.
-pub type Event = opened(Episode) | closed(Episode)
+// An episode has escalated when it becomes critical, even as it opens, and has eased when it goes
+// back to a warning. One that closes while it's critical doesn't ease first.
+pub type Event = opened(Episode) | escalated(Episode) | eased(Episode) | closed(Episode)
 
 // A reading was dated before the one that came ahead of it.
 pub data OutOfOrder { at: Moment, previous: Moment }
@@ -35,7 +41,13 @@ pub unique type Monitor { limit: Limit, latest: Reading?, candidate: Candidate? 
 
 // What's known of an episode, from its first breaching reading on. It's dropped without an event if
 // it ends before it's confirmed.
-type Candidate { warning: Breach, peak: Reading, excess: Excess = Excess {} }
+type Candidate {
+  warning: Breach,
+  critical: Breach? = none,
+  peak: Reading,
+  worst: Severity = :warning,
+  excess: Excess = Excess {},
+}
 
 pub fn Monitor.new(limit: Limit) -> Monitor fails BadLimit {
   if limit.problem() is some(problem) { fail problem }
@@ -64,15 +76,22 @@ pub fn Monitor.add(edit self, reading: Reading) -> List<Event> fails OutOfOrder 
     @candidate = Candidate { warning: Breach { start: reading.at }, peak: reading }
   }
 
-  was_open = @current() is not none
+  before = @severity()
   if edit @candidate is some(candidate) { candidate.advance(@limit, reading) }
-  if not was_open and @current() is some(episode) { events.push(:opened(episode)) }
+  episode = @current() else return events
+  after = @severity()
+  if before is none { events.push(:opened(episode)) }
+  if before != :critical and after == :critical { events.push(:escalated(episode)) }
+  if before == :critical and after != :critical { events.push(:eased(episode)) }
   events
 }
 
 // Returns the episode that has been opened and not yet closed, as of the latest reading. It
 // has an end during a recovery that may yet turn out to be brief.
 pub fn Monitor.current(self) -> Episode? { (try @candidate).episode() }
+
+// Returns the level that the open episode is at now, or none if no episode is open.
+pub fn Monitor.severity(self) -> Severity? { (try @candidate).severity() }
 
 // Ends the series. If an episode is still open, this closes it as it stands and returns it.
 pub fn Monitor.finish(take self) -> Episode? { @current() }
@@ -82,9 +101,36 @@ fn Candidate.advance(edit self, limit: Limit, reading: Reading) {
   if limit.side.is_beyond(reading.value, @peak.value) { @peak = reading }
   zone = limit.warning.zone(limit.side, reading.value)
   @warning.advance(zone, reading.at, limit.warning.min_duration)
+  @follow_critical(limit, reading)
+}
+
+fn Candidate.follow_critical(edit self, limit: Limit, reading: Reading) {
+  level = limit.critical else return
+  zone = level.zone(limit.side, reading.value)
+  if @critical is some(breach) and breach.ending(zone, reading.at, limit.min_recovery) is not none {
+    // An alarm mustn't ease on a reading that's critical itself.
+    if not (breach.is_confirmed and zone == :breaching) { @critical = none }
+  }
+
+  if @critical is none and zone == :breaching { @critical = Breach { start: reading.at } }
+  edit breach = @critical else return
+  breach.advance(zone, reading.at, level.min_duration)
+  if breach.is_confirmed { @worst = :critical }
+}
+
+// A confirmed critical breach opens the episode without waiting for the warning to be confirmed.
+fn Candidate.severity(self) -> Severity? {
+  if @critical?.is_confirmed == true { return :critical }
+  if @warning.is_confirmed or @worst == :critical { :warning } else { none }
 }
 
 fn Candidate.episode(self) -> Episode? {
-  if not @warning.is_confirmed { return none }
-  Episode { start: @warning.start, end: @warning.recovered_at, peak: @peak, excess: @excess }
+  if @severity() is none { return none }
+  Episode {
+    start: @warning.start,
+    end: @warning.recovered_at,
+    peak: @peak,
+    worst: @worst,
+    excess: @excess,
+  }
 }

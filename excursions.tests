@@ -9,7 +9,8 @@ fn reading(n: Int, value: Value) -> Reading { Reading { at: minute(n), value } }
 
 fn span(episode: Episode) -> Text {
   end = episode.end.map(at => "{at.seconds() / 60}") else ""
-  "{episode.start.seconds() / 60}..{end}"
+  mark = if episode.worst == :critical { " critical" } else { "" }
+  "{episode.start.seconds() / 60}..{end}{mark}"
 }
 
 // Feeds in (minute, value) pairs, and tells what happened at which minute.
@@ -19,6 +20,8 @@ fn story(limit: Limit, series: [(Int, Value)]) -> Text {
     for event in monitor.add(reading(n, value)) {
       lines.push(match event {
         :opened(episode) => "{n} opened {span(episode)}"
+        :escalated(_) => "{n} escalated"
+        :eased(_) => "{n} eased"
         :closed(episode) => "{n} closed {span(episode)}"
       })
     }
@@ -157,4 +160,56 @@ test "the widest breach for the longest time has an exact excess" {
   limit = Limit { side, warning: Level { trigger, recovery: trigger } }
   episode = last_episode(limit, [Reading { at: first, value }, Reading { at: last, value }])
   expect episode.excess.units == i128(0xffff_ffff_ffff_ffff) * (1 << 60)
+}
+
+const nested = Limit {
+  ..patient,
+  critical: Level { trigger: -10, recovery: -12, min_duration: 2m },
+}
+
+test "an episode escalates and eases by the critical level's own recovery, and keeps its worst" {
+  series: List<(Int, Value)> = [
+    (0, -17),
+    (10, -9),
+    (12, -9),
+    (13, -11),
+    (60, -11),
+    (61, -12),
+    (91, -12),
+    (92, -21),
+    (122, -21),
+  ]
+
+  expect story(nested, series) == "10 opened 0.., 12 escalated, 91 eased, 122 closed 0..92 critical"
+}
+
+test "a critical breach opens the episode early, dated from the first warning reading" {
+  expect story(nested, [(0, -17), (1, -9), (3, -9)])
+    == "3 opened 0.. critical, 3 escalated, finished 0.. critical"
+}
+
+test "an episode that opened as critical stays open when it eases" {
+  limit = Limit { ..nested, min_recovery: 0s }
+  expect story(limit, [(0, -9), (2, -9), (3, -17), (4, -20)])
+    == "2 opened 0.. critical, 2 escalated, 3 eased, 4 closed 0..4 critical"
+}
+
+test "a short critical spike is the peak, but not the worst level" {
+  episode = last_episode(nested, [reading(0, -17), reading(10, 5), reading(11, -17)])
+  expect episode.peak.value == 5 and episode.worst == :warning
+}
+
+test "a critical reading never eases an episode" {
+  expect story(nested, [(0, -9), (2, -9), (3, -15), (300, -9)])
+    == "2 opened 0.. critical, 2 escalated, finished 0.. critical"
+}
+
+test "the next episode starts as a warning again" {
+  var monitor = Monitor.new(nested)
+  for next in [reading(0, -9), reading(2, -9), reading(3, -21)] { _ = monitor.add(next) }
+  expect monitor.severity() == :critical
+  _ = monitor.add(reading(40, -17))
+  expect monitor.severity() is none
+  _ = monitor.add(reading(50, -17))
+  expect monitor.severity() == :warning and monitor.current()?.worst == :warning
 }

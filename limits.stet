@@ -17,17 +17,20 @@ pub data Level { trigger: Value, recovery: Value, min_duration: Duration = 0s }
 pub data Limit {
   side: Side,
   warning: Level,
+  // Its trigger and its recovery level are each at or beyond the warning's.
+  critical: Level? = none,
   // Breaches are joined if the recovery between them is shorter than this.
   min_recovery: Duration = 0s,
 }
 
 // Why a limit was refused.
-pub type BadLimit = recovery_beyond_trigger | negative_duration
+pub type BadLimit = recovery_beyond_trigger | critical_inside_warning | negative_duration
 
 pub BadLimit is Shown {
   fn text(self) -> Text {
     match self {
       :recovery_beyond_trigger => "a recovery level is beyond its trigger level"
+      :critical_inside_warning => "the critical level isn't at or beyond the warning level"
       :negative_duration => "a duration is negative"
     }
   }
@@ -51,7 +54,16 @@ fn Level.zone(self, side: Side, value: Value) -> Zone {
 // Returns what's wrong with the limit, or none if it can be monitored.
 fn Limit.problem(self) -> BadLimit? {
   if @min_recovery < 0s { return :negative_duration }
-  @warning.problem(@side)
+  if @warning.problem(@side) is some(problem) { return problem }
+  critical = try @critical
+
+  // A value could then be critical while it's outside any episode.
+  if @side.is_beyond(@warning.trigger, critical.trigger)
+      or @side.is_beyond(@warning.recovery, critical.recovery) {
+    return :critical_inside_warning
+  }
+
+  critical.problem(@side)
 }
 
 fn Level.problem(self, side: Side) -> BadLimit? {

@@ -30,3 +30,16 @@ test "a negative duration is refused" {
   expect Limit { side: :above, warning: too_warm, min_recovery: -1us }.problem()
     == :negative_duration
 }
+
+fn problem_with(critical: Level) -> BadLimit? {
+  Limit { side: :above, warning: too_warm, critical }.problem()
+}
+
+test "a critical level has to be sound, and nested in the warning level" {
+  expect problem_with(too_warm) is none
+  expect problem_with(Level { trigger: -10, recovery: -19 }) is none
+  expect problem_with(Level { trigger: -19, recovery: -20 }) == :critical_inside_warning
+  expect problem_with(Level { trigger: -10, recovery: -21 }) == :critical_inside_warning
+  expect problem_with(Level { trigger: -10, recovery: -9 }) == :recovery_beyond_trigger
+  expect problem_with(Level { ..too_warm, min_duration: -1s }) == :negative_duration
+}
