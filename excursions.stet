@@ -49,6 +49,21 @@ type Candidate {
   excess: Excess = Excess {},
 }
 
+// Returns the episodes of a whole series, in order. The last has no end if the readings stop before
+// it recovers.
+pub fn find_episodes(limit: Limit, readings: [Reading]) -> List<Episode>
+    fails BadLimit | OutOfOrder {
+  var monitor = Monitor.new(limit), episodes = List<Episode>()
+  for reading in readings {
+    for event in monitor.add(reading) {
+      if event is :closed(episode) { episodes.push(episode) }
+    }
+  }
+
+  if monitor.finish() is some(episode) { episodes.push(episode) }
+  episodes
+}
+
 pub fn Monitor.new(limit: Limit) -> Monitor fails BadLimit {
   if limit.problem() is some(problem) { fail problem }
   Monitor { limit, latest: none, candidate: none }

@@ -213,3 +213,20 @@ test "the next episode starts as a warning again" {
   _ = monitor.add(reading(50, -17))
   expect monitor.severity() == :warning and monitor.current()?.worst == :warning
 }
+
+test "a whole series gives its closed episodes, and then the one that's still open" {
+  readings = [
+    reading(0, -17),
+    reading(10, -17),
+    reading(20, -21),
+    reading(30, -17),
+    reading(40, -17),
+  ]
+  expect find_episodes(freezer, readings).map(span) == ["0..20", "30.."]
+  expect find_episodes(freezer, []) == []
+}
+
+test "a whole series is refused if it's unsorted or its limit is bad" {
+  expect find_episodes(freezer, [reading(1, -25), reading(0, -25)]) fails OutOfOrder { .. }
+  expect find_episodes(Limit { ..freezer, side: :below }, []) fails BadLimit.recovery_beyond_trigger
+}

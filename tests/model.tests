@@ -1,0 +1,214 @@
+// Compares the package with a slow model, which looks at a whole series at once and calls none of
+// the package's code.
+import excursions {
+  Episode, Excess, Level, Limit, Monitor, Reading, Severity, Side, Value, find_episodes,
+}
+
+// How far a value is on the bad side of a mark, in millionths.
+fn past(side: Side, value: Value, mark: Value) -> i128 {
+  if side == :above { i128(value.units) - mark.units } else { i128(mark.units) - value.units }
+}
+
+// Positions in a series: a breach's first reading, and the one that recovers or else the size.
+data Stretch { first: Int, stop: Int }
+
+// The breaches of a level, in groups that only brief recoveries separate.
+fn joined_breaches(limit: Limit, level: Level, readings: [Reading]) -> List<List<Stretch>> {
+  var groups = List<List<Stretch>>(), from = 0
+  while readings[from..].find_where(r => past(limit.side, r.value, level.trigger) > 0)
+      is some(skip) {
+    first = from + skip
+    rest = readings[first..]
+    stop =
+      first + (rest.find_where(r => past(limit.side, r.value, level.recovery) <= 0) else rest.size)
+    is_joined = from > 0 and readings[first].at - readings[from].at < limit.min_recovery
+    if not is_joined { groups.push([]) }
+    groups[groups.size - 1].push(Stretch { first, stop })
+    from = stop
+  }
+
+  groups
+}
+
+// The positions of the breaching readings by which a group has been in breach for long enough.
+fn confirmations(side: Side, level: Level, readings: [Reading], group: [Stretch]) -> List<Int> {
+  var found = List<Int>(), lasted = 0s
+  for stretch in group {
+    for i in stretch.first..stretch.stop {
+      if past(side, readings[i].value, level.trigger) > 0 and lasted >= level.min_duration {
+        found.push(i)
+      }
+
+      if readings.get(i + 1) is some(next) { lasted += next.at - readings[i].at }
+    }
+  }
+
+  found
+}
+
+fn critical_confirmations(limit: Limit, readings: [Reading]) -> List<Int> {
+  level = limit.critical else return []
+  joined_breaches(limit, level, readings)
+    .flat_map(group => confirmations(limit.side, level, readings, group))
+}
+
+fn model_episodes(limit: Limit, readings: [Reading]) -> List<Episode> {
+  critical = critical_confirmations(limit, readings)
+  var episodes = List<Episode>()
+  for group in joined_breaches(limit, limit.warning, readings) {
+    (first, stop) = (group[0].first, group[group.size - 1].stop)
+    is_critical = critical.any(i => first <= i < stop)
+    if not is_critical and confirmations(limit.side, limit.warning, readings, group).is_empty() {
+      continue
+    }
+
+    var units: i128 = 0, peak = readings[first]
+    for i in first..stop {
+      if past(limit.side, readings[i].value, peak.value) > 0 { peak = readings[i] }
+      next = readings.get(i + 1) else break
+      units += max(past(limit.side, readings[i].value, limit.warning.trigger), 0)
+        * (next.at - readings[i].at).micros()
+    }
+
+    episodes.push(Episode {
+      start: readings[first].at,
+      end: readings.get(stop)?.at,
+      peak,
+      worst: if is_critical { :critical } else { :warning },
+      excess: Excess { units },
+    })
+  }
+
+  episodes
+}
+
+// Whether a recovered reading after a position comes long enough after an earlier one, with no
+// breaching reading between them.
+fn has_recovered_since(limit: Limit, level: Level, readings: [Reading], from: Int) -> Bool {
+  readings[from..].split_where(r => past(limit.side, r.value, level.trigger) > 0).any(calm => {
+    recovered = calm.filter(r => past(limit.side, r.value, level.recovery) <= 0)
+    recovered.size > 0 and recovered[recovered.size - 1].at - recovered[0].at >= limit.min_recovery
+  })
+}
+
+// The level that the series is at after its last reading.
+fn model_severity(limit: Limit, readings: [Reading]) -> Severity? {
+  first = (try joined_breaches(limit, limit.warning, readings).last())[0].first
+  if model_episodes(limit, readings[first..]).is_empty() { return none }
+  if has_recovered_since(limit, limit.warning, readings, first) { return none }
+  if limit.critical is some(level) and critical_confirmations(limit, readings).last() is some(i) {
+    if i >= first and not has_recovered_since(limit, level, readings, i) { return :critical }
+  }
+
+  :warning
+}
+
+// Follows the events as a user would, and expects them to agree with the model at every reading.
+fn expect_agreement(limit: Limit, readings: [Reading]) {
+  var monitor = Monitor.new(limit), closed = List<Episode>(), severity: Severity? = none
+  for i, reading in readings {
+    for event in monitor.add(reading) {
+      match event {
+        :opened(episode) => {
+          expect severity is none and monitor.current() == episode
+          severity = :warning
+        }
+        :escalated(episode) => {
+          expect severity == :warning and monitor.current() == episode
+          severity = :critical
+        }
+        :eased(episode) => {
+          expect severity == :critical and monitor.current() == episode
+          severity = :warning
+        }
+        :closed(episode) => {
+          expect severity is not none
+          severity = none
+          closed.push(episode)
+        }
+      }
+    }
+
+    so_far = readings[..i + 1]
+    expect severity == model_severity(limit, so_far) and severity == monitor.severity()
+    open: List<Episode> = if monitor.current() is some(episode) { [episode] } else { [] }
+    expect closed + open == model_episodes(limit, so_far)
+  }
+
+  expect find_episodes(limit, readings) == model_episodes(limit, readings)
+}
+
+// With so few values and times, readings often land exactly on a level or a deadline.
+type Small = Int where 0 <= it <= 3
+type Height = Int where 0 <= it <= 8
+
+data Setup { side: Side, has_critical: Bool, bands: [Small; 3], waits: [Small; 3] }
+
+fn value_at(side: Side, height: Int) -> Value {
+  Value.units(if side == :above { height } else { -height })
+}
+
+fn Setup.limit(self) -> Limit {
+  trigger = 1 + @bands[0]
+  critical_trigger = trigger + @bands[1]
+  critical = Level {
+    trigger: value_at(@side, critical_trigger),
+    recovery: value_at(@side, max(critical_trigger - @bands[2], 1)),
+    min_duration: @waits[1] * 1s,
+  }
+
+  Limit {
+    side: @side,
+    warning: Level {
+      trigger: value_at(@side, trigger),
+      recovery: value_at(@side, 1),
+      min_duration: @waits[0] * 2s,
+    },
+    critical: if @has_critical { critical } else { none },
+    min_recovery: @waits[2] * 1s,
+  }
+}
+
+fn series(side: Side, steps: [(Small, Height)]) -> List<Reading> {
+  var readings = List<Reading>(), at = Moment.epoch()
+  for (wait, height) in steps {
+    at += wait * 1s
+    readings.push(Reading { at, value: value_at(side, height) })
+  }
+
+  readings
+}
+
+test "it agrees with the model on generated limits and series" (
+  setup: Setup,
+  steps: List<(Small, Height)>,
+) {
+  expect_agreement(setup.limit(), series(setup.side, steps))
+}
+
+test "it agrees with the model at extreme values and times" (
+  side: Side,
+  marks: [Value; 4],
+  waits: [Duration; 3],
+  unsorted: List<Reading>,
+) {
+  levels = if side == :above { marks.sorted() } else { marks.sorted().reversed() }
+  limit = Limit {
+    side,
+    warning: Level { trigger: levels[1], recovery: levels[0], min_duration: waits[0].abs() },
+    critical: Level { trigger: levels[3], recovery: levels[2], min_duration: waits[1].abs() },
+    min_recovery: waits[2].abs(),
+  }
+
+  expect_agreement(limit, unsorted.sorted_by(reading => reading.at))
+}
+
+test "it agrees with the model on every series of five readings" {
+  // Heights 1 to 5 are recovered, wandering, a warning, nearly critical, and critical.
+  waits: [Small; 3] = each([0, 0, 0], [1, 0, 2], [1, 1, 1], [3, 2, 3])
+  limit = Setup { side: :above, has_critical: true, bands: [1, 2, 1], waits }.limit()
+  for code in 0..5.pow(5) {
+    steps = List<(Small, Height)>.filled_by(5, i => (1, 1 + code / 5.pow(i) % 5))
+    expect_agreement(limit, series(:above, steps))
+  }
+}
