@@ -2,7 +2,9 @@
 
 pub module
 
-part limits, breaches, excess
+must only panic explicitly
+
+part limits, breaches, excess, rules
 
 pub data Reading { at: Moment, value: Value }
 
@@ -38,6 +40,10 @@ pub OutOfOrder is Shown {
 // Follows one series of readings against one limit. It's unique, since a copy could close the same
 // episode a second time.
 pub unique type Monitor { limit: Limit, latest: Reading?, candidate: Candidate? }
+  claim is_sound(@limit)
+  claim if @candidate is some(candidate) {
+    @latest is some(latest) and candidate.is_consistent(latest.at)
+  }
 
 // What's known of an episode, from its first breaching reading on. It's dropped without an event if
 // it ends before it's confirmed.
@@ -53,11 +59,19 @@ type Candidate {
 // it recovers.
 pub fn find_episodes(limit: Limit, readings: [Reading]) -> List<Episode>
     fails BadLimit | OutOfOrder {
+  claim succeeds == (is_sound(limit) and in_time_order(readings))
+  claim if succeeds { never_overlap(result) }
+
   var monitor = Monitor.new(limit), episodes = List<Episode>()
-  for reading in readings {
-    for event in monitor.add(reading) {
-      if event is :closed(episode) { episodes.push(episode) }
+  for i, reading in readings {
+    invariant monitor.latest == readings[..i].last() and in_time_order(readings[..i])
+    invariant never_overlap(episodes)
+    invariant every episode in episodes {
+      monitor.earliest_start() is some(at) and ends_by(episode, at)
     }
+
+    // A reading closes at most one episode, and does that before anything else.
+    if monitor.add(reading).first() is some(:closed(episode)) { episodes.push(episode) }
   }
 
   if monitor.finish() is some(episode) { episodes.push(episode) }
@@ -65,6 +79,11 @@ pub fn find_episodes(limit: Limit, readings: [Reading]) -> List<Episode>
 }
 
 pub fn Monitor.new(limit: Limit) -> Monitor fails BadLimit {
+  claim succeeds == is_sound(limit)
+  claim if succeeds {
+    result.limit == limit and result.latest is none and result.candidate is none
+  }
+
   if limit.problem() is some(problem) { fail problem }
   Monitor { limit, latest: none, candidate: none }
 }
@@ -72,6 +91,41 @@ pub fn Monitor.new(limit: Limit) -> Monitor fails BadLimit {
 // Takes the next reading, and returns what it changed, in order. Readings may share a time. One
 // that goes back in time is refused, and changes nothing.
 pub fn Monitor.add(edit self, reading: Reading) -> List<Event> fails OutOfOrder {
+  claim fails == (old @latest is some(latest) and reading.at < latest.at)
+  claim if succeeds {
+    @latest == reading and @limit == old @limit
+  } else {
+    identical(self, old self)
+  }
+
+  claim if succeeds {
+    leads_to((old self).current()?.start, result, @current()?.start)
+  }
+
+  // Wandering never opens or closes an episode.
+  claim if succeeds
+      and not breaches(@limit.side, @limit.warning, reading)
+      and not recovers(@limit.side, @limit.warning, reading) {
+    @current()?.start == (old self).current()?.start
+      and every event in result { event is not :opened(_) and event is not :closed(_) }
+  }
+
+  // Only the open episode is closed, and nothing later can start before its end.
+  claim if succeeds {
+    every i, event in result {
+      if event is :closed(episode) {
+        i == 0
+          and episode.start == (old self).current()?.start
+          and @earliest_start() is some(at)
+          and ends_by(episode, at)
+      }
+    }
+  }
+
+  claim if (old self).earliest_start() is some(before) {
+    @earliest_start() is some(at) and at >= before
+  }
+
   if @latest is some(latest) {
     if reading.at < latest.at { fail OutOfOrder { at: reading.at, previous: latest.at } }
     if edit @candidate is some(candidate) {

@@ -1,0 +1,70 @@
+// The terms that the claims are written in. They're never compiled, and call none of the code that
+// they judge.
+
+part of excursions
+
+// How far a value is on the bad side of a mark, in millionths.
+spec fn past(side: Side, value: Value, mark: Value) -> Int {
+  if side == :above { value.units - mark.units } else { mark.units - value.units }
+}
+
+spec fn breaches(side: Side, level: Level, reading: Reading) -> Bool {
+  past(side, reading.value, level.trigger) > 0
+}
+
+spec fn recovers(side: Side, level: Level, reading: Reading) -> Bool {
+  past(side, reading.value, level.recovery) <= 0
+}
+
+spec fn is_sound_level(side: Side, level: Level) -> Bool {
+  past(side, level.trigger, level.recovery) >= 0 and level.min_duration >= 0s
+}
+
+spec fn is_sound(limit: Limit) -> Bool {
+  limit.min_recovery >= 0s
+    and is_sound_level(limit.side, limit.warning)
+    and if limit.critical is some(critical) {
+      is_sound_level(limit.side, critical)
+        and past(limit.side, critical.trigger, limit.warning.trigger) >= 0
+        and past(limit.side, critical.recovery, limit.warning.recovery) >= 0
+    }
+}
+
+spec fn in_time_order(readings: [Reading]) -> Bool {
+  every i in 1..readings.size { readings[i - 1].at <= readings[i].at }
+}
+
+// Whether an episode has ended by the given time, and not before it began.
+spec fn ends_by(episode: Episode, time: Moment) -> Bool {
+  episode.end is some(end) and episode.start <= end <= time
+}
+
+spec fn never_overlap(episodes: [Episode]) -> Bool {
+  every j in 0..episodes.size {
+    every i in 0..j { ends_by(episodes[i], episodes[j].start) }
+  }
+}
+
+// Whether the events lead from one open episode to another, each known by its start. An episode can
+// only open when none is open, and only the open one can escalate, ease or close.
+pub spec fn leads_to(open: Moment?, events: [Event], after: Moment?) -> Bool {
+  event = events.first() else return open == after
+  match event {
+    :opened(episode) => open is none and leads_to(episode.start, events[1..], after)
+    :escalated(episode) | :eased(episode) =>
+      open == episode.start and leads_to(open, events[1..], after)
+    :closed(episode) => open == episode.start and leads_to(none, events[1..], after)
+  }
+}
+
+// The earliest that an episode which hasn't been closed yet could start.
+spec fn Monitor.earliest_start(self) -> Moment? { @candidate?.warning.start else @latest?.at }
+
+// What a candidate's fields have to do with each other. The bound keeps the excess from
+// overflowing.
+spec fn Candidate.is_consistent(self, now: Moment) -> Bool {
+  @warning.start <= now
+    and (if @warning.recovered_at is some(at) { @warning.start <= at <= now })
+    and (if @critical?.is_confirmed == true { @worst == :critical })
+    and 0 <= @excess.units <= (1 << 64) * (now.micros() - @warning.start.micros())
+}
