@@ -4,7 +4,7 @@ pub module
 
 must only panic explicitly
 
-part limits, breaches, excess, rules
+part limits, breaches, excess, rules, stretches
 
 pub data Reading { at: Moment, value: Value }
 
@@ -39,7 +39,18 @@ pub OutOfOrder is Shown {
 
 // Follows one series of readings against one limit. It's unique, since a copy could close the same
 // episode a second time.
-pub unique type Monitor { limit: Limit, latest: Reading?, candidate: Candidate? }
+pub unique type Monitor {
+  limit: Limit,
+  latest: Reading?,
+  candidate: Candidate?,
+  // The candidate's readings, which only the proofs see. They take no memory.
+  stretch: ProofOnly<List<Reading>> = proof_only([]),
+}
+  claim if @candidate is some(candidate) {
+    candidate.sums_up(@limit, @stretch) and @stretch.last() == @latest
+  } else {
+    @stretch.is_empty()
+  }
   claim is_sound(@limit)
   claim if @candidate is some(candidate) {
     @latest is some(latest) and candidate.is_consistent(latest.at)
@@ -60,12 +71,15 @@ type Candidate {
 pub fn find_episodes(limit: Limit, readings: [Reading]) -> List<Episode>
     fails BadLimit | OutOfOrder {
   claim succeeds == (is_sound(limit) and in_time_order(readings))
-  claim if succeeds { never_overlap(result) }
+  claim if succeeds {
+    never_overlap(result) and are_all_episodes(limit, result, readings)
+  }
 
   var monitor = Monitor.new(limit), episodes = List<Episode>()
   for i, reading in readings {
     invariant monitor.latest == readings[..i].last() and in_time_order(readings[..i])
-    invariant never_overlap(episodes)
+    invariant monitor.limit == limit and monitor.stretch == open_stretch(limit, readings[..i])
+    invariant never_overlap(episodes) and are_closed_episodes(limit, episodes, readings[..i])
     invariant every episode in episodes {
       monitor.earliest_start() is some(at) and ends_by(episode, at)
     }
@@ -102,6 +116,16 @@ pub fn Monitor.add(edit self, reading: Reading) -> List<Event> fails OutOfOrder 
     leads_to((old self).current()?.start, result, @current()?.start)
   }
 
+  claim if succeeds { @stretch == next_stretch(@limit, old @stretch, reading) }
+  claim if succeeds {
+    if closes_episode(@limit, old @stretch, reading) {
+      result.first() is some(:closed(episode))
+        and describes(@limit, episode, closed_stretch(@limit, old @stretch, reading))
+    } else {
+      result.first() is not some(:closed(_))
+    }
+  }
+
   // Wandering never opens or closes an episode.
   claim if succeeds
       and not breaches(@limit.side, @limit.warning, reading)
@@ -134,10 +158,11 @@ pub fn Monitor.add(edit self, reading: Reading) -> List<Event> fails OutOfOrder 
   }
 
   @latest = reading
+  @stretch = proof_only(next_stretch(@limit, @stretch, reading))
   zone = @limit.warning.zone(@limit.side, reading.value)
   var events = List<Event>()
   if @candidate?.warning.ending(zone, reading.at, @limit.min_recovery) is some(end) {
-    if @current() is some(episode) { events.push(:closed(Episode { ..episode, end })) }
+    if @candidate?.episode() is some(episode) { events.push(:closed(Episode { ..episode, end })) }
     @candidate = none
   }
 
@@ -145,7 +170,7 @@ pub fn Monitor.add(edit self, reading: Reading) -> List<Event> fails OutOfOrder 
     @candidate = Candidate { warning: Breach { start: reading.at }, peak: reading }
   }
 
-  before = @severity()
+  before = @candidate?.severity()
   if edit @candidate is some(candidate) { candidate.advance(@limit, reading) }
   episode = @current() else return events
   after = @severity()
@@ -157,7 +182,12 @@ pub fn Monitor.add(edit self, reading: Reading) -> List<Event> fails OutOfOrder 
 
 // Returns the episode that has been opened and not yet closed, as of the latest reading. It
 // has an end during a recovery that may yet turn out to be brief.
-pub fn Monitor.current(self) -> Episode? { (try @candidate).episode() }
+pub fn Monitor.current(self) -> Episode? {
+  claim (result is not none) == is_episode(@limit, @stretch)
+  claim if result is some(episode) { describes(@limit, episode, @stretch) }
+
+  (try @candidate).episode()
+}
 
 // Returns the level that the open episode is at now, or none if no episode is open.
 pub fn Monitor.severity(self) -> Severity? { (try @candidate).severity() }

@@ -1,0 +1,152 @@
+// What the episodes of a series are, in terms of its readings alone. The claims hold a monitor,
+// which keeps no readings, to this definition. Like the rules, it's never compiled.
+
+part of excursions
+
+// When the readings' last recovery began, or none if there's been a breaching reading since.
+spec fn recovery_start(side: Side, level: Level, readings: [Reading]) -> Moment? {
+  last = readings.last() else return none
+  if breaches(side, level, last) { return none }
+  earlier = recovery_start(side, level, readings[..readings.size - 1])
+  if earlier is none and recovers(side, level, last) { last.at } else { earlier }
+}
+
+// Whether the next reading shows that a recovery has lasted. A wandering reading shows nothing.
+spec fn shows_recovery(limit: Limit, level: Level, readings: [Reading], next: Reading) -> Bool {
+  since = recovery_start(limit.side, level, readings)
+  if recovers(limit.side, level, next) {
+    return next.at - (since else next.at) >= limit.min_recovery
+  }
+
+  breaches(limit.side, level, next) and since is some(at) and next.at - at >= limit.min_recovery
+}
+
+// The microseconds spent in breach since the last lasting recovery, or none if no breach followed
+// it.
+spec fn time_in_breach(limit: Limit, level: Level, readings: [Reading]) -> Int? {
+  last = readings.last() else return none
+  earlier = readings[..readings.size - 1]
+  if time_in_breach(limit, level, earlier) is some(so_far)
+      and earlier.last() is some(previous)
+      and not shows_recovery(limit, level, earlier, last) {
+    if recovery_start(limit.side, level, earlier) is not none { return so_far }
+    return so_far + last.at.micros() - previous.at.micros()
+  }
+
+  if breaches(limit.side, level, last) { 0 } else { none }
+}
+
+// Whether some breaching reading came when the level had been in breach for its minimum duration.
+spec fn has_lasted(limit: Limit, level: Level, readings: [Reading]) -> Bool {
+  last = readings.last() else return false
+  has_lasted(limit, level, readings[..readings.size - 1])
+    or (breaches(limit.side, level, last)
+      and time_in_breach(limit, level, readings) is some(time)
+      and time >= level.min_duration.micros())
+}
+
+spec fn was_critical(limit: Limit, readings: [Reading]) -> Bool {
+  limit.critical is some(level) and has_lasted(limit, level, readings)
+}
+
+spec fn is_episode(limit: Limit, readings: [Reading]) -> Bool {
+  has_lasted(limit, limit.warning, readings) or was_critical(limit, readings)
+}
+
+spec fn total_excess(limit: Limit, readings: [Reading]) -> Int {
+  if readings.size < 2 { return 0 }
+  (held, last) = (readings[readings.size - 2], readings[readings.size - 1])
+  total_excess(limit, readings[..readings.size - 1])
+    + max(past(limit.side, held.value, limit.warning.trigger), 0)
+      * (last.at.micros() - held.at.micros())
+}
+
+spec fn is_peak(side: Side, peak: Reading, readings: [Reading]) -> Bool {
+  readings.has(peak) and every reading in readings { past(side, reading.value, peak.value) <= 0 }
+}
+
+// Whether the episode is the one that a stretch of readings makes.
+spec fn describes(limit: Limit, episode: Episode, stretch: [Reading]) -> Bool {
+  stretch.first() is some(first)
+    and breaches(limit.side, limit.warning, first)
+    and episode.start == first.at
+    and episode.end == recovery_start(limit.side, limit.warning, stretch)
+    and is_peak(limit.side, episode.peak, stretch)
+    and (episode.worst == :critical) == was_critical(limit, stretch)
+    and episode.excess.units == total_excess(limit, stretch)
+}
+
+// The readings from the first breaching one since the last lasting recovery.
+spec fn open_stretch(limit: Limit, readings: [Reading]) -> [Reading] {
+  last = readings.last() else return []
+  next_stretch(limit, open_stretch(limit, readings[..readings.size - 1]), last)
+}
+
+spec fn next_stretch(limit: Limit, stretch: [Reading], next: Reading) -> [Reading] {
+  if stretch.size > 0 and not shows_recovery(limit, limit.warning, stretch, next) {
+    return stretch + [next]
+  }
+
+  if breaches(limit.side, limit.warning, next) { [next] } else { [] }
+}
+
+spec fn closes_episode(limit: Limit, stretch: [Reading], next: Reading) -> Bool {
+  is_episode(limit, stretch) and shows_recovery(limit, limit.warning, stretch, next)
+}
+
+// The reading that closes an episode is part of it, unless it begins the next breach.
+spec fn closed_stretch(limit: Limit, stretch: [Reading], next: Reading) -> [Reading] {
+  if breaches(limit.side, limit.warning, next) { stretch } else { stretch + [next] }
+}
+
+// Whether these are all of the episodes that the readings have closed, in order.
+spec fn are_closed_episodes(limit: Limit, episodes: [Episode], readings: [Reading]) -> Bool {
+  last = readings.last() else return episodes.is_empty()
+  earlier = readings[..readings.size - 1]
+  stretch = open_stretch(limit, earlier)
+  if not closes_episode(limit, stretch, last) {
+    return are_closed_episodes(limit, episodes, earlier)
+  }
+
+  episodes.last() is some(episode)
+    and describes(limit, episode, closed_stretch(limit, stretch, last))
+    and are_closed_episodes(limit, episodes[..episodes.size - 1], earlier)
+}
+
+// The same, followed by the episode that's still open if there is one.
+spec fn are_all_episodes(limit: Limit, episodes: [Episode], readings: [Reading]) -> Bool {
+  stretch = open_stretch(limit, readings)
+  if not is_episode(limit, stretch) { return are_closed_episodes(limit, episodes, readings) }
+  episodes.last() is some(episode)
+    and describes(limit, episode, stretch)
+    and are_closed_episodes(limit, episodes[..episodes.size - 1], readings)
+}
+
+// The rest says how a monitor's fields sum up its stretch.
+
+spec fn is_timed_by(limit: Limit, level: Level, breach: Breach?, stretch: [Reading]) -> Bool {
+  time = time_in_breach(limit, level, stretch)
+  timed = breach else return time is none
+  last = stretch.last() else return false
+  timed.recovered_at == recovery_start(limit.side, level, stretch)
+    and timed.paused >= 0s
+    and time is some(micros)
+    and micros >= 0
+    and micros
+      == (timed.recovered_at else last.at).micros() - timed.start.micros() - timed.paused.micros()
+    and (timed.recovered_at else last.at) <= last.at
+}
+
+spec fn Candidate.sums_up(self, limit: Limit, stretch: [Reading]) -> Bool {
+  stretch.first() is some(first)
+    and breaches(limit.side, limit.warning, first)
+    and @warning.start == first.at
+    and is_timed_by(limit, limit.warning, @warning, stretch)
+    and @warning.is_confirmed == has_lasted(limit, limit.warning, stretch)
+    and (@worst == :critical) == was_critical(limit, stretch)
+    and (if limit.critical is some(level) and @worst != :critical {
+      is_timed_by(limit, level, @critical, stretch)
+    })
+    and is_peak(limit.side, @peak, stretch)
+    and @excess.units == total_excess(limit, stretch)
+}
