@@ -71,17 +71,35 @@ type Candidate {
 pub fn find_episodes(limit: Limit, readings: [Reading]) -> List<Episode>
     fails BadLimit | OutOfOrder {
   claim succeeds == (is_sound(limit) and in_time_order(readings))
-  claim if succeeds {
-    never_overlap(result) and are_all_episodes(limit, result, readings)
+  claim if succeeds { are_all_episodes(limit, result, readings) }
+
+  // These don't rest on that definition. One incident is never reported as two, a value that stays
+  // in range raises no alarm, and one that stays out of range always does.
+  claim if succeeds { are_apart(result, limit.min_recovery) }
+  claim if succeeds
+      and (every reading in readings { not breaches(limit.side, limit.warning, reading) }) {
+    result.is_empty()
+  }
+
+  claim if succeeds
+      and breaching_since(limit, readings) is some(since)
+      and readings[readings.size - 1].at - since >= limit.warning.min_duration {
+    result.last() is some(episode) and episode.start <= since and episode.end is none
   }
 
   var monitor = Monitor.new(limit), episodes = List<Episode>()
   for i, reading in readings {
     invariant monitor.latest == readings[..i].last() and in_time_order(readings[..i])
     invariant monitor.limit == limit and monitor.stretch == open_stretch(limit, readings[..i])
-    invariant never_overlap(episodes) and are_closed_episodes(limit, episodes, readings[..i])
+    invariant are_apart(episodes, limit.min_recovery)
+      and are_closed_episodes(limit, episodes, readings[..i])
     invariant every episode in episodes {
-      monitor.earliest_start() is some(at) and ends_by(episode, at)
+      monitor.earliest_start() is some(at) and ends_by(episode, at, limit.min_recovery)
+    }
+
+    invariant if breaching_since(limit, readings[..i]) is some(since) { monitor.is_counting(since) }
+    invariant if (every done in readings[..i] { not breaches(limit.side, limit.warning, done) }) {
+      episodes.is_empty() and monitor.candidate is none
     }
 
     // A reading closes at most one episode, and does that before anything else.
@@ -112,10 +130,18 @@ pub fn Monitor.add(edit self, reading: Reading) -> List<Event> fails OutOfOrder 
     identical(self, old self)
   }
 
+  // Each episode opens once and closes once.
   claim if succeeds {
     leads_to((old self).current()?.start, result, @current()?.start)
   }
 
+  claim if succeeds {
+    every event in result {
+      if event is :opened(episode) | :escalated(episode) | :eased(episode) { episode == @current() }
+    }
+  }
+
+  // An episode is closed just when its readings say so, and describes them.
   claim if succeeds { @stretch == next_stretch(@limit, old @stretch, reading) }
   claim if succeeds {
     if closes_episode(@limit, old @stretch, reading) {
@@ -141,7 +167,7 @@ pub fn Monitor.add(edit self, reading: Reading) -> List<Event> fails OutOfOrder 
         i == 0
           and episode.start == (old self).current()?.start
           and @earliest_start() is some(at)
-          and ends_by(episode, at)
+          and ends_by(episode, at, @limit.min_recovery)
       }
     }
   }
@@ -193,7 +219,11 @@ pub fn Monitor.current(self) -> Episode? {
 pub fn Monitor.severity(self) -> Severity? { (try @candidate).severity() }
 
 // Ends the series. If an episode is still open, this closes it as it stands and returns it.
-pub fn Monitor.finish(take self) -> Episode? { @current() }
+pub fn Monitor.finish(take self) -> Episode? {
+  claim result == @current()
+
+  @current()
+}
 
 // Takes in a reading that doesn't end the candidate.
 fn Candidate.advance(edit self, limit: Limit, reading: Reading) {

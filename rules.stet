@@ -34,15 +34,32 @@ spec fn in_time_order(readings: [Reading]) -> Bool {
   every i in 1..readings.size { readings[i - 1].at <= readings[i].at }
 }
 
-// Whether an episode has ended by the given time, and not before it began.
-spec fn ends_by(episode: Episode, time: Moment) -> Bool {
-  episode.end is some(end) and episode.start <= end <= time
+// Whether an episode has ended, not before it began, and at least `gap` before the given time.
+spec fn ends_by(episode: Episode, time: Moment, gap: Duration) -> Bool {
+  episode.end is some(end) and episode.start <= end and time - end >= gap
 }
 
-spec fn never_overlap(episodes: [Episode]) -> Bool {
+// Whether the episodes are in order, never overlap, and have at least `gap` between them.
+spec fn are_apart(episodes: [Episode], gap: Duration) -> Bool {
   every j in 0..episodes.size {
-    every i in 0..j { ends_by(episodes[i], episodes[j].start) }
+    every i in 0..j { ends_by(episodes[i], episodes[j].start, gap) }
   }
+}
+
+// The time since which every reading has been breaching, or none if the last one isn't.
+spec fn breaching_since(limit: Limit, readings: [Reading]) -> Moment? {
+  last = readings.last() else return none
+  if not breaches(limit.side, limit.warning, last) { return none }
+  breaching_since(limit, readings[..readings.size - 1]) else last.at
+}
+
+// Whether the monitor is counting all of the time from `since` on as a breach.
+spec fn Monitor.is_counting(self, since: Moment) -> Bool {
+  @candidate?.warning is some(breach)
+    and @latest is some(latest)
+    and breach.recovered_at is none
+    and since - breach.start >= breach.paused
+    and if latest.at - since >= @limit.warning.min_duration { breach.is_confirmed }
 }
 
 // Whether the events lead from one open episode to another, each known by its start. An episode can
