@@ -1,0 +1,52 @@
+// An episode in the making: its breaches of both levels, its peak and its excess.
+
+part of excursions
+
+// What's known of an episode, from its first breaching reading on. It's dropped without an event if
+// it ends before it's confirmed.
+type Candidate {
+  warning: Breach,
+  critical: Breach? = none,
+  peak: Reading,
+  worst: Severity = :warning,
+  excess: Excess = Excess {},
+}
+
+// Takes in a reading that doesn't end the candidate.
+fn Candidate.advance(edit self, limit: Limit, reading: Reading) {
+  if limit.side.is_beyond(reading.value, @peak.value) { @peak = reading }
+  zone = limit.warning.zone(limit.side, reading.value)
+  @warning.advance(zone, reading.at, limit.warning.min_duration)
+  @follow_critical(limit, reading)
+}
+
+fn Candidate.follow_critical(edit self, limit: Limit, reading: Reading) {
+  level = limit.critical else return
+  zone = level.zone(limit.side, reading.value)
+  if @critical is some(breach) and breach.ending(zone, reading.at, limit.min_recovery) is not none {
+    // An alarm mustn't ease on a reading that's critical itself.
+    if not (breach.is_confirmed and zone == :breaching) { @critical = none }
+  }
+
+  if @critical is none and zone == :breaching { @critical = Breach { start: reading.at } }
+  edit breach = @critical else return
+  breach.advance(zone, reading.at, level.min_duration)
+  if breach.is_confirmed { @worst = :critical }
+}
+
+// A confirmed critical breach opens the episode without waiting for the warning to be confirmed.
+fn Candidate.severity(self) -> Severity? {
+  if @critical?.is_confirmed == true { return :critical }
+  if @warning.is_confirmed or @worst == :critical { :warning } else { none }
+}
+
+fn Candidate.episode(self) -> Episode? {
+  if @severity() is none { return none }
+  Episode {
+    start: @warning.start,
+    end: @warning.recovered_at,
+    peak: @peak,
+    worst: @worst,
+    excess: @excess,
+  }
+}
