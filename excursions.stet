@@ -103,6 +103,7 @@ pub fn find_episodes(limit: Limit, readings: [Reading]) -> List<Episode>
 // Starts a series. It fails if the limit's levels aren't nested, or a duration is negative.
 pub fn Monitor.new(limit: Limit) -> Monitor fails BadLimit {
   claim succeeds == is_sound(limit)
+  claim if fails BadLimit(fault) { has_fault(limit, fault) }
   claim if succeeds {
     result.limit == limit and result.latest is none and result.candidate is none
   }
@@ -115,6 +116,7 @@ pub fn Monitor.new(limit: Limit) -> Monitor fails BadLimit {
 // that goes back in time is refused, and changes nothing.
 pub fn Monitor.add(edit self, reading: Reading) -> List<Event> fails OutOfOrder {
   claim fails == (old @latest is some(latest) and reading.at < latest.at)
+  claim if fails OutOfOrder { at, previous } { at == reading.at and previous == old @latest?.at }
   claim if succeeds {
     @latest == reading and @limit == old @limit
   } else {

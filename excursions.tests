@@ -76,6 +76,18 @@ test "a reading that goes back in time is refused, and changes nothing" {
   expect monitor.current() == before
 }
 
+test "the refusal of a late reading says which time is whose" {
+  var monitor = Monitor.new(freezer)
+  _ = monitor.add(reading(10, -17))
+  _ = monitor.add(reading(9, -17)) catch refusal {
+    expect "{refusal}"
+      == "a reading at 1970-01-01T00:09:00.000Z came after one at 1970-01-01T00:10:00.000Z"
+    return
+  }
+
+  panic("the late reading was accepted")
+}
+
 test "a monitor can't be made for a bad limit" {
   expect Monitor.new(Limit { ..freezer, side: :below }) fails :recovery_beyond_trigger
 }

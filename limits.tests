@@ -43,3 +43,11 @@ test "a critical level has to be sound, and nested in the warning level" {
   expect problem_with(Level { trigger: -10, recovery: -9 }) == :recovery_beyond_trigger
   expect problem_with(Level { ..too_warm, min_duration: -1s }) == :negative_duration
 }
+
+test "each reason for refusing a limit has its own words" {
+  expect BadLimit.all.map(reason => "{reason.name}: {reason}") == [
+    "recovery_beyond_trigger: a recovery level is beyond its trigger level",
+    "critical_inside_warning: the critical level isn't at or beyond the warning level",
+    "negative_duration: a duration is negative",
+  ]
+}

@@ -30,6 +30,20 @@ spec fn is_sound(limit: Limit) -> Bool {
     }
 }
 
+// Whether the limit really has the fault that it was refused for.
+spec fn has_fault(limit: Limit, fault: BadLimit) -> Bool {
+  (side, warning) = (limit.side, limit.warning)
+  critical = limit.critical else warning
+  match fault {
+    :recovery_beyond_trigger => past(side, warning.recovery, warning.trigger) > 0
+      or past(side, critical.recovery, critical.trigger) > 0
+    :critical_inside_warning => past(side, critical.trigger, warning.trigger) < 0
+      or past(side, critical.recovery, warning.recovery) < 0
+    :negative_duration =>
+      limit.min_recovery < 0s or warning.min_duration < 0s or critical.min_duration < 0s
+  }
+}
+
 spec fn in_time_order(readings: [Reading]) -> Bool {
   every i in 1..readings.size { readings[i - 1].at <= readings[i].at }
 }
