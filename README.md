@@ -70,10 +70,11 @@ For every limit and series:
 - A wandering reading never opens or closes an episode.
 - The episodes are exactly those that the rules above define (stretches.stet), each with the right
   start, end, peak, worst level and excess. That holds for `find_episodes` and for a `Monitor`.
+- `severity()` is the level that those rules define, and the events report each change of it once.
 - A series with no breaching reading has no episode. One whose readings have all been breaching for
   the last `min_duration` has an open one.
 - Only bad limits and readings that go back in time are refused, and no sum overflows.
 
-These are only tested: when `:escalated` and `:eased` come, `severity()`, which of several equal
+These are only tested: which of several equal
 peaks is chosen, and the conversion by `to_float`, which panics if its unit isn't positive. The
 tests compare the package with a slow model at every reading, and run a year of one-second readings.

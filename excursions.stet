@@ -134,6 +134,19 @@ pub fn Monitor.add(edit self, reading: Reading) -> List<Event> fails OutOfOrder 
     }
   }
 
+  // The events tell of every change of severity, and of nothing else. Only a critical reading
+  // escalates, and only one that has recovered from that level eases, so no reading does both.
+  claim if succeeds { moves_alarm((old self).severity(), result, @severity()) }
+  claim if succeeds {
+    every event in result {
+      match event {
+        :escalated(_) => @limit.critical is some(level) and breaches(@limit.side, level, reading)
+        :eased(_) => @limit.critical is some(level) and recovers(@limit.side, level, reading)
+        :opened(_) | :closed(_) => true
+      }
+    }
+  }
+
   // An episode is closed just when its readings say so, and describes them.
   claim if succeeds { @stretch == next_stretch(@limit, old @stretch, reading) }
   claim if succeeds {
@@ -209,7 +222,11 @@ pub fn Monitor.current(self) -> Episode? {
 }
 
 // Returns the level that the open episode is at now, or none if no episode is open.
-pub fn Monitor.severity(self) -> Severity? { (try @candidate).severity() }
+pub fn Monitor.severity(self) -> Severity? {
+  claim result == severity_of(@limit, @stretch)
+
+  (try @candidate).severity()
+}
 
 // Ends the series. If an episode is still open, this closes it as it stands and returns it.
 pub fn Monitor.finish(take self) -> Episode? {

@@ -88,6 +88,18 @@ pub spec fn leads_to(open: Moment?, events: [Event], after: Moment?) -> Bool {
   }
 }
 
+// Whether an alarm that only hears the events goes from one level to another. Each event has to
+// change its level, so none can be repeated.
+spec fn moves_alarm(level: Severity?, events: [Event], after: Severity?) -> Bool {
+  event = events.first() else return level == after
+  match event {
+    :opened(_) => level is none and moves_alarm(:warning, events[1..], after)
+    :escalated(_) => level == :warning and moves_alarm(:critical, events[1..], after)
+    :eased(_) => level == :critical and moves_alarm(:warning, events[1..], after)
+    :closed(_) => level is not none and moves_alarm(none, events[1..], after)
+  }
+}
+
 // The earliest that an episode which hasn't been closed yet could start.
 spec fn Monitor.earliest_start(self) -> Moment? { @candidate?.warning.start else @latest?.at }
 

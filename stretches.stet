@@ -36,13 +36,18 @@ spec fn time_in_breach(limit: Limit, level: Level, readings: [Reading]) -> Int? 
   if breaches(limit.side, level, last) { 0 } else { none }
 }
 
-// Whether some breaching reading came when the level had been in breach for its minimum duration.
+// Whether the last reading is breaching, and the level has been in breach for its minimum duration.
+spec fn confirms(limit: Limit, level: Level, readings: [Reading]) -> Bool {
+  readings.last() is some(last)
+    and breaches(limit.side, level, last)
+    and time_in_breach(limit, level, readings) is some(time)
+    and time >= level.min_duration.micros()
+}
+
+// Whether any of the readings confirmed a breach of the level.
 spec fn has_lasted(limit: Limit, level: Level, readings: [Reading]) -> Bool {
-  last = readings.last() else return false
-  has_lasted(limit, level, readings[..readings.size - 1])
-    or (breaches(limit.side, level, last)
-      and time_in_breach(limit, level, readings) is some(time)
-      and time >= level.min_duration.micros())
+  if readings.is_empty() { return false }
+  has_lasted(limit, level, readings[..readings.size - 1]) or confirms(limit, level, readings)
 }
 
 spec fn was_critical(limit: Limit, readings: [Reading]) -> Bool {
@@ -51,6 +56,25 @@ spec fn was_critical(limit: Limit, readings: [Reading]) -> Bool {
 
 spec fn is_episode(limit: Limit, readings: [Reading]) -> Bool {
   has_lasted(limit, limit.warning, readings) or was_critical(limit, readings)
+}
+
+// Whether a critical breach has been confirmed, and no recovered reading has shown since then that
+// a recovery from that level has lasted.
+spec fn is_critical(limit: Limit, readings: [Reading]) -> Bool {
+  level = limit.critical else return false
+  last = readings.last() else return false
+  earlier = readings[..readings.size - 1]
+  if recovers(limit.side, level, last) and shows_recovery(limit, level, earlier, last) {
+    return false
+  }
+
+  is_critical(limit, earlier) or confirms(limit, level, readings)
+}
+
+// The level that a stretch is at after its last reading.
+spec fn severity_of(limit: Limit, stretch: [Reading]) -> Severity? {
+  if is_critical(limit, stretch) { return :critical }
+  if is_episode(limit, stretch) { :warning } else { none }
 }
 
 spec fn total_excess(limit: Limit, readings: [Reading]) -> Int {
@@ -144,8 +168,13 @@ spec fn Candidate.sums_up(self, limit: Limit, stretch: [Reading]) -> Bool {
     and is_timed_by(limit, limit.warning, @warning, stretch)
     and @warning.is_confirmed == has_lasted(limit, limit.warning, stretch)
     and (@worst == :critical) == was_critical(limit, stretch)
-    and (if limit.critical is some(level) and @worst != :critical {
-      is_timed_by(limit, level, @critical, stretch)
+    and (@critical?.is_confirmed == true) == is_critical(limit, stretch)
+    and (if limit.critical is some(level) {
+      if @critical is some(breach) and breach.is_confirmed {
+        breach.recovered_at == recovery_start(limit.side, level, stretch)
+      } else {
+        is_timed_by(limit, level, @critical, stretch)
+      }
     })
     and is_peak(limit.side, @peak, stretch)
     and @excess.units == total_excess(limit, stretch)
