@@ -75,6 +75,5 @@ For every limit and series:
   the last `min_duration` has an open one.
 - Only bad limits and readings that go back in time are refused, and no sum overflows.
 
-These are only tested: which of several equal
-peaks is chosen, and the conversion by `to_float`, which panics if its unit isn't positive. The
+Only tested: the conversion by `to_float`, which panics if its unit isn't positive. The
 tests compare the package with a slow model at every reading, and run a year of one-second readings.

@@ -85,8 +85,10 @@ spec fn total_excess(limit: Limit, readings: [Reading]) -> Int {
       * (last.at.micros() - held.at.micros())
 }
 
+// Whether no reading is further out than this one, and it's the first to have its value.
 spec fn is_peak(side: Side, peak: Reading, readings: [Reading]) -> Bool {
-  readings.has(peak) and every reading in readings { past(side, reading.value, peak.value) <= 0 }
+  readings.first_where(reading => reading.value == peak.value) == peak
+    and every reading in readings { past(side, reading.value, peak.value) <= 0 }
 }
 
 // Whether the episode is the one that a stretch of readings makes.
