@@ -4,7 +4,8 @@ pub module
 
 must only panic explicitly
 
-part limits, breaches, candidates, excess, rules, stretches
+part limits, breaches, candidates, excess, rules, stretches, harms
+part proofs/series, proofs/splitting
 
 pub data Reading { at: Moment, value: Value }
 
@@ -75,6 +76,11 @@ pub fn find_episodes(limit: Limit, readings: [Reading]) -> List<Episode>
       and breaching_since(limit, readings) is some(since)
       and readings[readings.size - 1].at - since >= limit.warning.min_duration {
     result.last() is some(episode) and episode.start <= since and episode.end is none
+  }
+
+  // Two incidents are never reported as one.
+  claim if succeeds { splits_at_recoveries(limit, result, readings) } by {
+    recoveries_split(limit, result, readings)
   }
 
   var monitor = Monitor.new(limit), episodes = List<Episode>()
