@@ -5,7 +5,7 @@ pub module
 must only panic explicitly
 
 part limits, breaches, candidates, excess, rules, stretches, harms
-part proofs/series, proofs/splitting
+part proofs/series, proofs/splitting, proofs/runs, proofs/missed
 
 pub data Reading { at: Moment, value: Value }
 
@@ -81,6 +81,14 @@ pub fn find_episodes(limit: Limit, readings: [Reading]) -> List<Episode>
   // Two incidents are never reported as one.
   claim if succeeds { splits_at_recoveries(limit, result, readings) } by {
     recoveries_split(limit, result, readings)
+  }
+
+  // No lasting breach of either level is missed, or cut in two by a brief recovery.
+  claim if succeeds {
+    every severity: Severity { misses_no_breach(limit, severity, result, readings) }
+  } by {
+    breaches_are_covered(limit, :warning, result, readings)
+    breaches_are_covered(limit, :critical, result, readings)
   }
 
   var monitor = Monitor.new(limit), episodes = List<Episode>()

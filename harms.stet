@@ -34,3 +34,66 @@ spec fn splits_at_recoveries(limit: Limit, episodes: [Episode], readings: [Readi
     }
   }
 }
+
+spec fn has_lasting_recovery(limit: Limit, level: Level, run: [Reading]) -> Bool {
+  any from in 0..run.size {
+    any to in from..run.size { is_lasting_recovery(limit, level, run, from, to) }
+  }
+}
+
+// Whether one of the readings breached the level, and none has recovered since.
+spec fn is_out(side: Side, level: Level, run: [Reading]) -> Bool {
+  any from in 0..run.size {
+    breaches(side, level, run[from])
+      and every i in from..run.size { not recovers(side, level, run[i]) }
+  }
+}
+
+// The microseconds that the value was out for, from one reading to the next.
+spec fn time_out_after(side: Side, level: Level, run: [Reading], i: Int) -> Int {
+  if i < 0 or i + 1 >= run.size or not is_out(side, level, run[..i + 1]) { return 0 }
+  run[i + 1].at.micros() - run[i].at.micros()
+}
+
+spec fn time_out(side: Side, level: Level, run: [Reading]) -> Int {
+  range_list(0, run.size).sum(i => time_out_after(side, level, run, i))
+}
+
+// Whether the run goes from one breaching reading to another, with only brief recoveries between
+// them, and is out for the level's minimum duration in all.
+spec fn is_lasting_breach(limit: Limit, level: Level, run: [Reading]) -> Bool {
+  run.size > 0
+    and breaches(limit.side, level, run[0])
+    and breaches(limit.side, level, run[run.size - 1])
+    and not has_lasting_recovery(limit, level, run)
+    and time_out(limit.side, level, run) >= level.min_duration.micros()
+}
+
+spec fn level_for(limit: Limit, severity: Severity) -> Level? {
+  if severity == :critical { limit.critical } else { limit.warning }
+}
+
+// Whether the episode takes in the whole run, and is at least this severe.
+spec fn covers(episode: Episode, severity: Severity, run: [Reading]) -> Bool {
+  run.size > 0
+    and episode.start <= run[0].at
+    and (if episode.end is some(end) { run[run.size - 1].at <= end })
+    and (if severity == :critical { episode.worst == :critical })
+}
+
+// Whether each lasting breach of one level, anywhere in the series, lies within a single episode.
+spec fn misses_no_breach(
+  limit: Limit,
+  severity: Severity,
+  episodes: [Episode],
+  readings: [Reading],
+) -> Bool {
+  level = level_for(limit, severity) else return true
+  every stop in 0..=readings.size {
+    every from in 0..stop {
+      if is_lasting_breach(limit, level, readings[from..stop]) {
+        any episode in episodes { covers(episode, severity, readings[from..stop]) }
+      }
+    }
+  }
+}
