@@ -5,7 +5,7 @@ pub module
 must only panic explicitly
 
 part limits, breaches, candidates, excess, rules, stretches, harms
-part proofs/series, proofs/splitting, proofs/runs, proofs/missed
+part proofs/series, proofs/splitting, proofs/runs, proofs/missed, proofs/warranted
 
 pub data Reading { at: Moment, value: Value }
 
@@ -89,6 +89,13 @@ pub fn find_episodes(limit: Limit, readings: [Reading]) -> List<Episode>
   } by {
     breaches_are_covered(limit, :warning, result, readings)
     breaches_are_covered(limit, :critical, result, readings)
+  }
+
+  // A breach that's too short is never reported, and never makes an episode critical.
+  claim if succeeds {
+    every episode in result { is_warranted(limit, episode, readings) }
+  } by {
+    episodes_are_warranted(limit, result, readings)
   }
 
   var monitor = Monitor.new(limit), episodes = List<Episode>()

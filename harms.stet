@@ -97,3 +97,14 @@ spec fn misses_no_breach(
     }
   }
 }
+
+// Whether a lasting breach of the episode's worst level lies within it.
+spec fn is_warranted(limit: Limit, episode: Episode, readings: [Reading]) -> Bool {
+  level = level_for(limit, episode.worst) else return false
+  any stop in 0..=readings.size {
+    any from in 0..stop {
+      is_lasting_breach(limit, level, readings[from..stop])
+        and covers(episode, episode.worst, readings[from..stop])
+    }
+  }
+}

@@ -1,0 +1,131 @@
+// Why a breach that's too short is never reported.
+
+part of excursions
+
+// Returns the position of the reading that `time_in_breach` counts from.
+spec fn breach_position(limit: Limit, level: Level, run: [Reading]) -> Int {
+  last = run.last() else return 0
+  earlier = run[..run.size - 1]
+  is_joined = time_in_breach(limit, level, earlier) is not none
+    and not shows_recovery(limit, level, earlier, last)
+  if is_joined { breach_position(limit, level, earlier) } else { earlier.size }
+}
+
+// All of the time that's counted was spent out. A recovery in it can only have lasted if the
+// readings have been wandering since, and then the next one that isn't stops the count.
+proof fn counted_time_is_out(limit: Limit, level: Level, run: [Reading]) {
+  require is_sound_level(limit.side, level), limit.min_recovery >= 0s, in_time_order(run)
+  require time_in_breach(limit, level, run) is not none
+
+  spec from = breach_position(limit, level, run)
+
+  claim 0 <= from < run.size and breaches(limit.side, level, run[from])
+  claim time_in_breach(limit, level, run) == time_out(limit.side, level, run[from..])
+  claim recovery_start(limit.side, level, run[from..]) == recovery_start(limit.side, level, run)
+  claim if has_lasting_recovery(limit, level, run[from..]) {
+    recovery_start(limit.side, level, run) is some(since)
+      and run[run.size - 1].at - since >= limit.min_recovery
+  }
+
+  decreases run.size
+
+  earlier = without_last(run)
+  if time_in_breach(limit, level, earlier) is not none {
+    counted_time_is_out(limit, level, earlier)
+  }
+
+  prove 0 <= from < run.size and breaches(limit.side, level, run[from])
+  prove without_last(run[from..]) == earlier[from..]
+  time_out_grows(limit.side, level, run[from..])
+  lasting_recovery_grows(limit, level, run[from..])
+}
+
+proof fn confirmed_breach_lasted(limit: Limit, level: Level, run: [Reading]) {
+  require is_sound_level(limit.side, level), limit.min_recovery >= 0s, in_time_order(run)
+  require confirms(limit, level, run)
+
+  spec from = breach_position(limit, level, run)
+
+  claim 0 <= from < run.size and is_lasting_breach(limit, level, run[from..])
+
+  counted_time_is_out(limit, level, run)
+}
+
+// Returns the size of the run up to the last reading that confirmed a breach.
+spec fn confirmed_size(limit: Limit, level: Level, run: [Reading]) -> Int {
+  claim 0 <= result <= run.size
+  claim if has_lasted(limit, level, run) { confirms(limit, level, run[..result]) }
+
+  if run.is_empty() or confirms(limit, level, run) { return run.size }
+  confirmed_size(limit, level, run[..run.size - 1])
+}
+
+proof fn stretch_is_warranted(limit: Limit, episode: Episode, stretch: [Reading]) {
+  require is_sound(limit), in_time_order(stretch)
+  require is_episode(limit, stretch), describes(limit, episode, stretch)
+
+  claim is_warranted(limit, episode, stretch)
+
+  level = level_for(limit, episode.worst) else return
+  stop = confirmed_size(limit, level, stretch)
+  confirmed_breach_lasted(limit, level, stretch[..stop])
+  from = breach_position(limit, level, stretch[..stop])
+  prove stretch[..stop][from..] == stretch[from..stop]
+  times_rise(stretch, 0, from)
+  if episode.end is not none {
+    times_rise(stretch, stop - 1, recovery_position(limit.side, limit.warning, stretch))
+  }
+
+  prove is_lasting_breach(limit, level, stretch[from..stop])
+  prove covers(episode, episode.worst, stretch[from..stop])
+}
+
+proof fn warranted_by_part(limit: Limit, episode: Episode, readings: [Reading], a: Int, b: Int) {
+  require 0 <= a <= b <= readings.size, is_warranted(limit, episode, readings[a..b])
+
+  claim is_warranted(limit, episode, readings)
+
+  prove every stop in 0..=b - a {
+    every from in 0..stop { readings[a..b][from..stop] == readings[a + from..a + stop] }
+  }
+}
+
+proof fn closed_episodes_are_warranted(limit: Limit, episodes: [Episode], readings: [Reading]) {
+  require is_sound(limit), in_time_order(readings), are_closed_episodes(limit, episodes, readings)
+
+  claim every episode in episodes { is_warranted(limit, episode, readings) }
+
+  decreases readings.size
+
+  last = readings.last() else return
+  earlier = without_last(readings)
+  closed = closed_earlier(limit, episodes, readings)
+  closed_episodes_are_warranted(limit, closed, earlier)
+  prove every episode in closed { is_warranted(limit, episode, readings) } by {
+    warranted_by_part(limit, episode, readings, 0, earlier.size)
+  }
+
+  before = open_stretch(limit, earlier)
+  if closes_episode(limit, before, last) and episodes.last() is some(episode) {
+    stretch_is_suffix(limit, earlier)
+    stretch = closed_stretch(limit, before, last)
+    from = earlier.size - before.size
+    prove stretch == readings[from..from + stretch.size]
+    stretch_is_warranted(limit, episode, stretch)
+    warranted_by_part(limit, episode, readings, from, from + stretch.size)
+  }
+}
+
+proof fn episodes_are_warranted(limit: Limit, episodes: [Episode], readings: [Reading]) {
+  require is_sound(limit), in_time_order(readings), are_all_episodes(limit, episodes, readings)
+
+  claim every episode in episodes { is_warranted(limit, episode, readings) }
+
+  closed_episodes_are_warranted(limit, closed_only(limit, episodes, readings), readings)
+  stretch = open_stretch(limit, readings)
+  if is_episode(limit, stretch) and episodes.last() is some(episode) {
+    stretch_is_suffix(limit, readings)
+    stretch_is_warranted(limit, episode, stretch)
+    warranted_by_part(limit, episode, readings, readings.size - stretch.size, readings.size)
+  }
+}
