@@ -44,13 +44,14 @@ pub unique type Monitor {
   limit: Limit,
   latest: Reading?,
   candidate: Candidate?,
-  // The candidate's readings, which only the proofs see. They take no memory.
-  stretch: ProofOnly<List<Reading>> = proof_only([]),
+  // Every reading that has been accepted, which only the proofs see. They take no memory.
+  readings: ProofOnly<List<Reading>> = proof_only([]),
 }
+  claim in_time_order(@readings) and @readings.last() == @latest
   claim if @candidate is some(candidate) {
-    candidate.sums_up(@limit, @stretch) and @stretch.last() == @latest
+    candidate.sums_up(@limit, @stretch()) and @stretch().last() == @latest
   } else {
-    @stretch.is_empty()
+    @stretch().is_empty()
   }
   claim is_sound(@limit)
   claim if @candidate is some(candidate) {
@@ -100,8 +101,7 @@ pub fn find_episodes(limit: Limit, readings: [Reading]) -> List<Episode>
 
   var monitor = Monitor.new(limit), episodes = List<Episode>()
   for i, reading in readings {
-    invariant monitor.latest == readings[..i].last() and in_time_order(readings[..i])
-    invariant monitor.limit == limit and monitor.stretch == open_stretch(limit, readings[..i])
+    invariant monitor.limit == limit and monitor.readings == readings[..i]
     invariant are_apart(episodes, limit.min_recovery)
       and are_closed_episodes(limit, episodes, readings[..i])
     invariant every episode in episodes {
@@ -125,9 +125,7 @@ pub fn find_episodes(limit: Limit, readings: [Reading]) -> List<Episode>
 pub fn Monitor.new(limit: Limit) -> Monitor fails BadLimit {
   claim succeeds == is_sound(limit)
   claim if fails BadLimit(fault) { has_fault(limit, fault) }
-  claim if succeeds {
-    result.limit == limit and result.latest is none and result.candidate is none
-  }
+  claim if succeeds { result.limit == limit and result.readings.is_empty() }
 
   if limit.problem() is some(problem) { fail problem }
   Monitor { limit, latest: none, candidate: none }
@@ -139,7 +137,7 @@ pub fn Monitor.add(edit self, reading: Reading) -> List<Event> fails OutOfOrder 
   claim fails == (old @latest is some(latest) and reading.at < latest.at)
   claim if fails OutOfOrder { at, previous } { at == reading.at and previous == old @latest?.at }
   claim if succeeds {
-    @latest == reading and @limit == old @limit
+    @readings == old @readings + [reading] and @limit == old @limit
   } else {
     identical(self, old self)
   }
@@ -169,11 +167,10 @@ pub fn Monitor.add(edit self, reading: Reading) -> List<Event> fails OutOfOrder 
   }
 
   // An episode is closed just when its readings say so, and describes them.
-  claim if succeeds { @stretch == next_stretch(@limit, old @stretch, reading) }
   claim if succeeds {
-    if closes_episode(@limit, old @stretch, reading) {
+    if closes_episode(@limit, (old self).stretch(), reading) {
       result.first() is some(:closed(episode))
-        and describes(@limit, episode, closed_stretch(@limit, old @stretch, reading))
+        and describes(@limit, episode, closed_stretch(@limit, (old self).stretch(), reading))
     } else {
       result.first() is not some(:closed(_))
     }
@@ -211,7 +208,7 @@ pub fn Monitor.add(edit self, reading: Reading) -> List<Event> fails OutOfOrder 
   }
 
   @latest = reading
-  @stretch = proof_only(next_stretch(@limit, @stretch, reading))
+  @readings = proof_only(@readings + [reading])
   zone = @limit.warning.zone(@limit.side, reading.value)
   var events = List<Event>()
   if @candidate?.warning.ending(zone, reading.at, @limit.min_recovery) is some(end) {
@@ -236,15 +233,15 @@ pub fn Monitor.add(edit self, reading: Reading) -> List<Event> fails OutOfOrder 
 // Returns the episode that has been opened and not yet closed, as of the latest reading. It
 // has an end during a recovery that may yet turn out to be brief.
 pub fn Monitor.current(self) -> Episode? {
-  claim (result is not none) == is_episode(@limit, @stretch)
-  claim if result is some(episode) { describes(@limit, episode, @stretch) }
+  claim (result is not none) == is_episode(@limit, @stretch())
+  claim if result is some(episode) { describes(@limit, episode, @stretch()) }
 
   (try @candidate).episode()
 }
 
 // Returns the level that the open episode is at now, or none if no episode is open.
 pub fn Monitor.severity(self) -> Severity? {
-  claim result == severity_of(@limit, @stretch)
+  claim result == severity_of(@limit, @stretch())
 
   (try @candidate).severity()
 }

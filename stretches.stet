@@ -150,6 +150,8 @@ spec fn are_all_episodes(limit: Limit, episodes: [Episode], readings: [Reading])
 
 // The rest says how a monitor's fields sum up its stretch.
 
+spec fn Monitor.stretch(self) -> [Reading] { open_stretch(@limit, @readings) }
+
 spec fn is_timed_by(limit: Limit, level: Level, breach: Breach?, stretch: [Reading]) -> Bool {
   time = time_in_breach(limit, level, stretch)
   timed = breach else return time is none
