@@ -5,7 +5,7 @@ pub module
 must only panic explicitly
 
 part limits, breaches, candidates, excess, rules, stretches, harms
-part proofs/series, proofs/splitting, proofs/runs, proofs/missed, proofs/warranted
+part proofs/series, proofs/splitting, proofs/runs, proofs/missed, proofs/warranted, proofs/alarms
 
 pub data Reading { at: Moment, value: Value }
 
@@ -242,6 +242,31 @@ pub fn Monitor.current(self) -> Episode? {
 // Returns the level that the open episode is at now, or none if no episode is open.
 pub fn Monitor.severity(self) -> Severity? {
   claim result == severity_of(@limit, @stretch())
+
+  // These don't rest on that definition. An alarm is never late, and never stands down early.
+  claim if is_alarm_due(@limit, :warning, @readings) { result is not none } by {
+    due_alarm_is_on(@limit, :warning, @readings)
+  }
+
+  claim if is_alarm_due(@limit, :critical, @readings) { result == :critical } by {
+    due_alarm_is_on(@limit, :critical, @readings)
+  }
+
+  // It's never on without a lasting breach, and never sticks.
+  claim if result is not none {
+    @current() is some(episode) and is_warranted(@limit, episode, @readings)
+  } by {
+    critical_has_lasted(@limit, @stretch())
+    if @current() is some(episode) { open_episode_is_warranted(@limit, episode, @readings) }
+  }
+
+  claim if result == :critical { may_be_critical(@limit, @readings) } by {
+    critical_alarm_is_warranted(@limit, @readings)
+  }
+
+  claim if is_all_clear(@limit, @readings) { result is none } by {
+    all_clear_ends_stretch(@limit, @readings)
+  }
 
   (try @candidate).severity()
 }

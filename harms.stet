@@ -108,3 +108,46 @@ spec fn is_warranted(limit: Limit, episode: Episode, readings: [Reading]) -> Boo
     }
   }
 }
+
+// The rest is about a live alarm, as of the last reading.
+
+// Whether there's been a lasting breach of one level, and no lasting recovery since it began.
+spec fn is_alarm_due(limit: Limit, severity: Severity, readings: [Reading]) -> Bool {
+  level = level_for(limit, severity) else return false
+  any stop in 0..=readings.size {
+    any from in 0..stop {
+      is_lasting_breach(limit, level, readings[from..stop])
+        and not has_lasting_recovery(limit, level, readings[from..])
+    }
+  }
+}
+
+// Whether a recovery that began at or after a position has lasted, up to a recovered reading.
+spec fn has_cleared(limit: Limit, level: Level, readings: [Reading], after: Int) -> Bool {
+  any from in after..readings.size {
+    any to in from..readings.size {
+      is_lasting_recovery(limit, level, readings, from, to)
+        and recovers(limit.side, level, readings[to])
+    }
+  }
+}
+
+// Whether there's been a lasting critical breach that hasn't cleared.
+spec fn may_be_critical(limit: Limit, readings: [Reading]) -> Bool {
+  level = limit.critical else return false
+  any stop in 0..=readings.size {
+    any from in 0..stop {
+      is_lasting_breach(limit, level, readings[from..stop])
+        and not has_cleared(limit, level, readings, stop)
+    }
+  }
+}
+
+// Whether the last reading is recovered, and ends a lasting recovery from the warning level.
+spec fn is_all_clear(limit: Limit, readings: [Reading]) -> Bool {
+  readings.last() is some(last)
+    and recovers(limit.side, limit.warning, last)
+    and any from in 0..readings.size {
+      is_lasting_recovery(limit, limit.warning, readings, from, readings.size - 1)
+    }
+}

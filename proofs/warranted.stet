@@ -116,16 +116,26 @@ proof fn closed_episodes_are_warranted(limit: Limit, episodes: [Episode], readin
   }
 }
 
+proof fn open_episode_is_warranted(limit: Limit, episode: Episode, readings: [Reading]) {
+  spec stretch = open_stretch(limit, readings)
+
+  require is_sound(limit), in_time_order(readings)
+  require is_episode(limit, stretch), describes(limit, episode, stretch)
+
+  claim is_warranted(limit, episode, readings)
+
+  stretch_is_suffix(limit, readings)
+  stretch_is_warranted(limit, episode, stretch)
+  warranted_by_part(limit, episode, readings, readings.size - stretch.size, readings.size)
+}
+
 proof fn episodes_are_warranted(limit: Limit, episodes: [Episode], readings: [Reading]) {
   require is_sound(limit), in_time_order(readings), are_all_episodes(limit, episodes, readings)
 
   claim every episode in episodes { is_warranted(limit, episode, readings) }
 
   closed_episodes_are_warranted(limit, closed_only(limit, episodes, readings), readings)
-  stretch = open_stretch(limit, readings)
-  if is_episode(limit, stretch) and episodes.last() is some(episode) {
-    stretch_is_suffix(limit, readings)
-    stretch_is_warranted(limit, episode, stretch)
-    warranted_by_part(limit, episode, readings, readings.size - stretch.size, readings.size)
+  if is_episode(limit, open_stretch(limit, readings)) and episodes.last() is some(episode) {
+    open_episode_is_warranted(limit, episode, readings)
   }
 }

@@ -1,0 +1,134 @@
+// Why a live alarm is never late, never stands down early and never sticks.
+
+part of excursions
+
+proof fn alarm_stays_on(
+  limit: Limit,
+  severity: Severity,
+  level: Level,
+  readings: [Reading],
+  from: Int,
+  stop: Int,
+) {
+  require is_sound(limit), level_for(limit, severity) == level, in_time_order(readings)
+  require 0 <= from < stop <= readings.size, is_lasting_breach(limit, level, readings[from..stop])
+  require not has_lasting_recovery(limit, level, readings[from..])
+
+  spec stretch = open_stretch(limit, readings)
+
+  claim has_lasted(limit, level, stretch)
+  claim if severity == :critical { is_critical(limit, stretch) }
+
+  decreases readings.size
+
+  breach_is_counted(limit, severity, level, readings, from)
+  stretch_is_suffix(limit, readings)
+  if stop < readings.size {
+    earlier = without_last(readings)
+    prove earlier[from..stop] == readings[from..stop]
+    prove without_last(readings[from..]) == earlier[from..]
+    lasting_recovery_grows(limit, level, readings[from..])
+    alarm_stays_on(limit, severity, level, earlier, from, stop)
+    breach_is_counted(limit, severity, level, earlier, from)
+    prove without_last(stretch) == open_stretch(limit, earlier)
+  }
+}
+
+proof fn due_alarm_is_on(limit: Limit, severity: Severity, readings: [Reading]) {
+  require is_sound(limit), in_time_order(readings)
+
+  spec now = severity_of(limit, open_stretch(limit, readings))
+
+  claim if is_alarm_due(limit, severity, readings) { now == severity or now == :critical }
+
+  level = level_for(limit, severity) else return
+  prove every stop in 0..=readings.size {
+    every from in 0..stop {
+      if is_lasting_breach(limit, level, readings[from..stop])
+          and not has_lasting_recovery(limit, level, readings[from..]) {
+        now == severity or now == :critical
+      }
+    }
+  } by {
+    alarm_stays_on(limit, severity, level, readings, from, stop)
+  }
+}
+
+// While a run is critical, any recovery that cleared came before the last confirmation.
+proof fn cleared_before_confirmed(limit: Limit, level: Level, run: [Reading], from: Int, to: Int) {
+  require is_sound(limit), limit.critical == level, in_time_order(run), is_critical(limit, run)
+  require is_lasting_recovery(limit, level, run, from, to), recovers(limit.side, level, run[to])
+
+  claim from < confirmed_size(limit, level, run)
+
+  decreases run.size
+
+  if confirms(limit, level, run) { return }
+  earlier = without_last(run)
+  if to < earlier.size {
+    cleared_before_confirmed(limit, level, earlier, from, to)
+  } else if from < to {
+    recovery_began_by(limit.side, level, earlier, from)
+  } else {
+    recovery_is_past(limit.side, level, earlier)
+  }
+}
+
+proof fn critical_has_lasted(limit: Limit, run: [Reading]) {
+  claim if is_critical(limit, run) { was_critical(limit, run) }
+
+  if run.size > 0 { critical_has_lasted(limit, without_last(run)) }
+}
+
+proof fn critical_alarm_is_warranted(limit: Limit, readings: [Reading]) {
+  require is_sound(limit), in_time_order(readings)
+
+  spec stretch = open_stretch(limit, readings)
+
+  claim if is_critical(limit, stretch) { may_be_critical(limit, readings) }
+
+  level = limit.critical else return
+  if not is_critical(limit, stretch) { return }
+  stretch_is_suffix(limit, readings)
+  critical_has_lasted(limit, stretch)
+  offset = readings.size - stretch.size
+  stop = confirmed_size(limit, level, stretch)
+  confirmed_breach_lasted(limit, level, stretch[..stop])
+  first = breach_position(limit, level, stretch[..stop])
+  prove stretch[..stop][first..] == readings[offset + first..offset + stop]
+  prove every from in offset + stop..readings.size {
+    every to in from..readings.size {
+      if is_lasting_recovery(limit, level, readings, from, to) {
+        not recovers(limit.side, level, readings[to])
+      }
+    }
+  } by {
+    if recovers(limit.side, level, readings[to]) {
+      cleared_before_confirmed(limit, level, stretch, from - offset, to - offset)
+    }
+  }
+
+  prove not has_cleared(limit, level, readings, offset + stop)
+}
+
+proof fn all_clear_ends_stretch(limit: Limit, readings: [Reading]) {
+  require is_sound(limit), in_time_order(readings)
+
+  claim if is_all_clear(limit, readings) { open_stretch(limit, readings).is_empty() }
+
+  last = readings.last() else return
+  earlier = without_last(readings)
+  before = open_stretch(limit, earlier)
+  if before.is_empty() { return }
+  stretch_is_suffix(limit, earlier)
+  recovery_is_past(limit.side, limit.warning, before)
+  offset = earlier.size - before.size
+  prove every from in 0..earlier.size {
+    if is_lasting_recovery(limit, limit.warning, readings, from, earlier.size) {
+      outlasts(limit, limit.warning, before, last)
+    }
+  } by {
+    prove breaches(limit.side, limit.warning, readings[offset])
+    recovery_began_by(limit.side, limit.warning, before, from - offset)
+  }
+}
