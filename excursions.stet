@@ -4,6 +4,8 @@ pub module
 
 must only panic explicitly
 
+import cost
+
 part limits, breaches, candidates, excess, rules, stretches, harms
 part proofs/series, proofs/splitting, proofs/runs, proofs/missed, proofs/warranted, proofs/alarms
 
@@ -63,6 +65,12 @@ pub unique type Monitor {
 pub fn find_episodes(limit: Limit, readings: [Reading]) -> List<Episode>
     fails BadLimit | OutOfOrder {
   claim succeeds == (is_sound(limit) and in_time_order(readings))
+  claim if fails BadLimit(fault) { has_fault(limit, fault) }
+  claim if fails OutOfOrder { at, previous } {
+    at < previous
+      and any i in 1..readings.size { readings[i].at == at and readings[i - 1].at == previous }
+  }
+
   claim if succeeds { are_all_episodes(limit, result, readings) }
 
   // These don't rest on that definition. One incident is never reported as two, a value that stays
@@ -199,6 +207,9 @@ pub fn Monitor.add(edit self, reading: Reading) -> List<Event> fails OutOfOrder 
   claim if (old self).earliest_start() is some(before) {
     @earliest_start() is some(at) and at >= before
   }
+
+  // The work doesn't grow with the series. Any fixed number would say that.
+  claim cost.steps() <= 100
 
   if @latest is some(latest) {
     if reading.at < latest.at { fail OutOfOrder { at: reading.at, previous: latest.at } }

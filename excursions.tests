@@ -174,6 +174,14 @@ test "the widest breach for the longest time has an exact excess" {
   expect episode.excess.units == i128(0xffff_ffff_ffff_ffff) * (1 << 60)
 }
 
+test "an excess converts to any unit of time, however small or large it is" {
+  // It's a millionth of a degree for a microsecond.
+  expect Excess { units: 1 }.to_float(1us) == 0.000001
+  expect Excess { units: 3_000_000_000 }.to_float(2ms) == 1.5
+  expect Excess { units: i128(1 << 60) * (1 << 40) * 1_000_000 }.to_float(1us) == 2.0.powi(100)
+  expect Excess {}.to_float(24h) == 0.0
+}
+
 const nested = Limit {
   ..patient,
   critical: Level { trigger: -10, recovery: -12, min_duration: 2m },

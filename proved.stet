@@ -1,10 +1,11 @@
 // This file is only here for its proofs. The package's users can't import it.
-import ./excursions { Limit, Monitor, Reading, leads_to }
+import ./excursions { Limit, Monitor, Reading, is_sound, leads_to }
 
 // Follows a monitor's events as a user would, through any series and any refused readings. It
 // returns false if an episode opens while one is open, if anything else happens to an episode that
 // isn't the open one, or if one is left open at the end.
 pub fn each_episode_is_closed_once(limit: Limit, readings: [Reading]) -> Bool {
+  claim succeeds == is_sound(limit)
   claim if succeeds { result }
 
   var monitor = Monitor.new(limit), open: Moment? = none

@@ -20,7 +20,7 @@ spec fn is_sound_level(side: Side, level: Level) -> Bool {
   past(side, level.trigger, level.recovery) >= 0 and level.min_duration >= 0s
 }
 
-spec fn is_sound(limit: Limit) -> Bool {
+internal spec fn is_sound(limit: Limit) -> Bool {
   limit.min_recovery >= 0s
     and is_sound_level(limit.side, limit.warning)
     and if limit.critical is some(critical) {
