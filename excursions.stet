@@ -267,7 +267,6 @@ pub fn Monitor.severity(self) -> Severity? {
   claim if result is not none {
     @current() is some(episode) and is_warranted(@limit, episode, @readings)
   } by {
-    critical_has_lasted(@limit, @stretch())
     if @current() is some(episode) { open_episode_is_warranted(@limit, episode, @readings) }
   }
 

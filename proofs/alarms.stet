@@ -22,15 +22,10 @@ proof fn alarm_stays_on(
   decreases readings.size
 
   breach_is_counted(limit, severity, level, readings, from)
-  stretch_is_suffix(limit, readings)
   if stop < readings.size {
     earlier = without_last(readings)
-    prove earlier[from..stop] == readings[from..stop]
-    prove without_last(readings[from..]) == earlier[from..]
     lasting_recovery_grows(limit, level, readings[from..])
     alarm_stays_on(limit, severity, level, earlier, from, stop)
-    breach_is_counted(limit, severity, level, earlier, from)
-    prove without_last(stretch) == open_stretch(limit, earlier)
   }
 }
 
@@ -94,8 +89,6 @@ proof fn critical_alarm_is_warranted(limit: Limit, readings: [Reading]) {
   offset = readings.size - stretch.size
   stop = confirmed_size(limit, level, stretch)
   confirmed_breach_lasted(limit, level, stretch[..stop])
-  first = breach_position(limit, level, stretch[..stop])
-  prove stretch[..stop][first..] == readings[offset + first..offset + stop]
   prove every from in offset + stop..readings.size {
     every to in from..readings.size {
       if is_lasting_recovery(limit, level, readings, from, to) {
@@ -128,7 +121,6 @@ proof fn all_clear_ends_stretch(limit: Limit, readings: [Reading]) {
       outlasts(limit, limit.warning, before, last)
     }
   } by {
-    prove breaches(limit.side, limit.warning, readings[offset])
     recovery_began_by(limit.side, limit.warning, before, from - offset)
   }
 }

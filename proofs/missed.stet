@@ -50,13 +50,10 @@ proof fn breach_is_counted(
   time_out_grows(limit.side, level, run)
   if from < earlier.size {
     before = open_stretch(limit, earlier)
-    prove without_last(run) == earlier[from..]
     lasting_recovery_grows(limit, level, run)
     breach_is_counted(limit, severity, level, earlier, from)
     stretch_is_suffix(limit, earlier)
     recoveries_nest(limit, severity, level, before)
-    prove stretch == before + [readings[earlier.size]]
-    prove without_last(stretch) == before
   } else {
     stretch_is_suffix(limit, readings)
     time_in_breach_is_positive(limit, level, stretch)
@@ -91,7 +88,6 @@ proof fn breach_stays_covered(
 
   if stop < readings.size {
     earlier = without_last(readings)
-    prove earlier[from..stop] == readings[from..stop]
     closed = closed_earlier(limit, episodes, readings)
     breach_stays_covered(limit, severity, level, closed, earlier, from, stop)
     times_rise(readings, stop - 1, earlier.size)

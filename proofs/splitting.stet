@@ -13,8 +13,6 @@ proof fn closed_episodes_are_past(limit: Limit, episodes: [Episode], readings: [
   if readings.size > 0 {
     earlier = without_last(readings)
     closed_episodes_are_past(limit, closed_earlier(limit, episodes, readings), earlier)
-    stretch_is_suffix(limit, earlier)
-    recovery_is_past(limit.side, limit.warning, open_stretch(limit, earlier))
   }
 }
 
@@ -63,10 +61,6 @@ proof fn recoveries_split(limit: Limit, episodes: [Episode], readings: [Reading]
       }
     }
   } by {
-    prove every i in to..readings.size { readings[to].at <= readings[i].at } by {
-      times_rise(readings, to, i)
-    }
-
     closed = closed_only(limit, episodes, readings)
     recovery_is_avoided(limit, closed, readings, from, readings[to].at)
   }

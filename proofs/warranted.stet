@@ -34,8 +34,6 @@ proof fn counted_time_is_out(limit: Limit, level: Level, run: [Reading]) {
     counted_time_is_out(limit, level, earlier)
   }
 
-  prove 0 <= from < run.size and breaches(limit.side, level, run[from])
-  prove without_last(run[from..]) == earlier[from..]
   time_out_grows(limit.side, level, run[from..])
   lasting_recovery_grows(limit, level, run[from..])
 }
@@ -84,10 +82,6 @@ proof fn warranted_by_part(limit: Limit, episode: Episode, readings: [Reading], 
   require 0 <= a <= b <= readings.size, is_warranted(limit, episode, readings[a..b])
 
   claim is_warranted(limit, episode, readings)
-
-  prove every stop in 0..=b - a {
-    every from in 0..stop { readings[a..b][from..stop] == readings[a + from..a + stop] }
-  }
 }
 
 proof fn closed_episodes_are_warranted(limit: Limit, episodes: [Episode], readings: [Reading]) {
@@ -101,16 +95,13 @@ proof fn closed_episodes_are_warranted(limit: Limit, episodes: [Episode], readin
   earlier = without_last(readings)
   closed = closed_earlier(limit, episodes, readings)
   closed_episodes_are_warranted(limit, closed, earlier)
-  prove every episode in closed { is_warranted(limit, episode, readings) } by {
-    warranted_by_part(limit, episode, readings, 0, earlier.size)
-  }
+  prove every episode in closed { is_warranted(limit, episode, readings) }
 
   before = open_stretch(limit, earlier)
   if closes_episode(limit, before, last) and episodes.last() is some(episode) {
     stretch_is_suffix(limit, earlier)
     stretch = closed_stretch(limit, before, last)
     from = earlier.size - before.size
-    prove stretch == readings[from..from + stretch.size]
     stretch_is_warranted(limit, episode, stretch)
     warranted_by_part(limit, episode, readings, from, from + stretch.size)
   }
