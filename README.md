@@ -57,9 +57,11 @@ with six places, up to about ±9 trillion. Make one with `Value.read(text)` or
 - It **closes** at the first breaching or recovered reading that shows a recovery to have lasted
   `min_recovery`. The **end** is when that recovery began. It's none if the readings stop in breach.
 - The critical level is timed in the same way, by its own trigger, recovery and `min_duration`. Once
-  it's confirmed, the **worst** level is critical, and the episode opens if it hadn't yet.
-- The **peak** is the reading furthest beyond the limit. The **excess** is the distance beyond the
-  warning trigger multiplied by time, with each reading held until the next.
+  it's confirmed, the **worst** level is critical, and the episode opens if it hadn't yet. It has
+  **escalated**, and **eases** at a reading that's back at the critical recovery level, once that
+  recovery has lasted `min_recovery`.
+- The **peak** is the reading furthest beyond the limit, or the first of several. The **excess** is
+  the distance beyond the warning trigger multiplied by time, with each reading held until the next.
 
 Only readings move time on. If your sensor reports only changes, repeat its last value on a timer.
 
@@ -71,9 +73,29 @@ For every limit and series:
 - The episodes are exactly those that the rules above define (stretches.stet), each with the right
   start, end, peak, worst level and excess. That holds for `find_episodes` and for a `Monitor`.
 - `severity()` is the level that those rules define, and the events report each change of it once.
-- A series with no breaching reading has no episode. One whose readings have all been breaching for
-  the last `min_duration` has an open one.
-- Only bad limits and readings that go back in time are refused, and no sum overflows.
+  Only a critical reading escalates, and only one that's back at the critical recovery level eases.
+- Only bad limits and readings that go back in time are refused, and the refusal names a real fault.
+- No sum overflows, and `add` takes a bounded number of steps, by Stet's model of them.
 
-Only tested: the conversion by `to_float`, which panics if its unit isn't positive. The
-tests compare the package with a slow model at every reading, and run a year of one-second readings.
+That definition goes a reading at a time, as the code does, so the two could share a mistake. These
+are stated without it (harms.stet and rules.stet). A *lasting breach* runs from one breaching
+reading to another, with only brief recoveries between, and is in breach for `min_duration` in all.
+- `find_episodes` misses no lasting breach, wherever it is. Each lies within one episode, whose
+  worst level is critical if the breach was. If every reading has been breaching for the last
+  `min_duration`, that episode has no end.
+- Each episode holds a lasting breach of its worst level, so a shorter one is never reported.
+- No episode reaches into a recovery that has lasted `min_recovery`.
+- `severity()` is at least a lasting breach's level, from the reading that completes the breach
+  until a recovery from that level has lasted. It's never at a level without a lasting breach, and
+  it has left a level once a recovered reading shows that a recovery from it has lasted.
+
+**Where the proofs stop.** They're about the readings that you give. A breach is measured to its
+last breaching reading, so one that only reaches `min_duration` in the silence after that isn't
+reported. They're also about one `Monitor`, and the compiler refuses to copy one or finish it twice.
+
+**Only tested:** the words of a refusal, the conversion by `to_float`, and the example above, which
+a script runs from a new project. The tests also compare the package with a slow model at every
+reading, and run a year of one-second readings. Nothing checks that a monitor's memory is constant,
+though it holds no list.
+
+**Checked at run time:** `to_float` panics if its unit isn't positive.
