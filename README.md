@@ -75,7 +75,7 @@ For every limit and series:
 - `severity()` is the level that those rules define, and the events report each change of it once.
   Only a critical reading escalates, and only one that's back at the critical recovery level eases.
 - Only bad limits and readings that go back in time are refused, and the refusal names a real fault.
-- No sum overflows, and `add` takes a bounded number of steps, by Stet's model of them.
+- No sum overflows.
 
 That definition goes a reading at a time, as the code does, so the two could share a mistake. These
 are stated without it (harms.stet and rules.stet). A *lasting breach* runs from one breaching
@@ -95,7 +95,7 @@ reported. They're also about one `Monitor`, and the compiler refuses to copy one
 
 **Only tested:** the words of a refusal, the conversion by `to_float`, and the example above, which
 a script runs from a new project. The tests also compare the package with a slow model at every
-reading, and run a year of one-second readings. Nothing checks that a monitor's memory is constant,
-though it holds no list.
+reading, and run a year of one-second readings. Nothing checks that a monitor's time and memory are
+constant, though it has no loop and holds no list.
 
 **Checked at run time:** `to_float` panics if its unit isn't positive.

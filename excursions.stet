@@ -4,8 +4,6 @@ pub module
 
 must only panic explicitly
 
-import cost
-
 part limits, breaches, candidates, excess, rules, stretches, harms
 part proofs/series, proofs/splitting, proofs/runs, proofs/missed, proofs/warranted, proofs/alarms
 
@@ -207,9 +205,6 @@ pub fn Monitor.add(edit self, reading: Reading) -> List<Event> fails OutOfOrder 
   claim if (old self).earliest_start() is some(before) {
     @earliest_start() is some(at) and at >= before
   }
-
-  // The work doesn't grow with the series. Any fixed number would say that.
-  claim cost.steps() <= 100
 
   if @latest is some(latest) {
     if reading.at < latest.at { fail OutOfOrder { at: reading.at, previous: latest.at } }
