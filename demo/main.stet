@@ -28,12 +28,10 @@ fn summary(episode: Episode) -> Text {
   "{clock(episode.start)} to {end}, {episode.worst}, peak {peak}, {excess} degree-minutes"
 }
 
-fn main() {
-  start = time.parse("2027-01-06T08:00:00Z") else panic("that's a time")
+fn watch(readings: [Reading]) {
   var monitor = Monitor.new(freezer)
-  for i, value in temperatures {
-    at = start + i * 5m
-    for event in monitor.add(Reading { at, value }) {
+  for reading in readings {
+    for event in monitor.add(reading) {
       news = match event {
         :opened(episode) => "too warm since {clock(episode.start)}"
         :escalated(_) => "critical"
@@ -41,9 +39,16 @@ fn main() {
         :closed(episode) => "over: {summary(episode)}"
       }
 
-      Console.print("{clock(at)} {news}")
+      Console.print("{clock(reading.at)} {news}")
     }
   }
 
   if monitor.finish() is some(episode) { Console.print("unfinished: {summary(episode)}") }
+}
+
+fn main() {
+  start = time.parse("2027-01-06T08:00:00Z") else panic("that's a time")
+  var readings = List<Reading>()
+  for i, value in temperatures { readings.push(Reading { at: start + i * 5m, value }) }
+  watch(readings)
 }

@@ -13,3 +13,21 @@ test "the freezer's morning has two episodes" {
     "10:10 over: 09:20 to 10:00, critical, peak -6.5, 212.5 degree-minutes",
   ]
 }
+
+fn reading(minute: Int, value: Value) -> Reading {
+  Reading { at: Moment.epoch() + minute * 1m, value }
+}
+
+test "a late reading is logged, and the open episode still closes" {
+  var stdout = FakeStdout.new(), log = FakeLog.new()
+  with Console = edit stdout, Log = edit log {
+    watch([reading(0, -17), reading(15, -17), reading(14, -17), reading(20, -21), reading(30, -21)])
+  }
+
+  expect stdout.out.utf8_lossy().lines() == [
+    "00:15 too warm since 00:00",
+    "00:30 over: 00:00 to 00:20, warning, peak -17, 20.0 degree-minutes",
+  ]
+  expect log.lines
+    == ["skipped: a reading at 1970-01-01T00:14:00.000Z came after one at 1970-01-01T00:15:00.000Z"]
+}
