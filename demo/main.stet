@@ -29,6 +29,9 @@ fn summary(episode: Episode) -> Text {
 }
 
 fn watch(readings: [Reading]) {
+  // Whatever the readings are, the monitor is finished, so no episode is left open.
+  claim Monitor.finish returned _
+
   var monitor = Monitor.new(freezer)
   for reading in readings {
     for event in monitor.add(reading) {
