@@ -34,7 +34,13 @@ fn watch(readings: [Reading]) {
 
   var monitor = Monitor.new(freezer)
   for reading in readings {
-    for event in monitor.add(reading) {
+    // Passing the refusal on would drop the monitor, and its open episode with it.
+    events = monitor.add(reading) catch refusal {
+      Log.line("skipped: {refusal}")
+      continue
+    }
+
+    for event in events {
       news = match event {
         :opened(episode) => "too warm since {clock(episode.start)}"
         :escalated(_) => "critical"

@@ -28,6 +28,7 @@ test "a late reading is logged, and the open episode still closes" {
     "00:15 too warm since 00:00",
     "00:30 over: 00:00 to 00:20, warning, peak -17, 20.0 degree-minutes",
   ]
-  expect log.lines
-    == ["skipped: a reading at 1970-01-01T00:14:00.000Z came after one at 1970-01-01T00:15:00.000Z"]
+  expect log.lines == [
+    `skipped: "a reading at 1970-01-01T00:14:00.000Z came after one at 1970-01-01T00:15:00.000Z"`,
+  ]
 }
