@@ -250,3 +250,62 @@ test "a whole series is refused if it's unsorted or its limit is bad" {
   expect find_episodes(freezer, [reading(1, -25), reading(0, -25)]) fails OutOfOrder { .. }
   expect find_episodes(Limit { ..freezer, side: :below }, []) fails BadLimit.recovery_beyond_trigger
 }
+
+// The rest show what the open questions in NOTES.md come to today. The owner's answers may change
+// them.
+
+const watchful = Limit {
+  ..freezer,
+  critical: Level { trigger: -10, recovery: -12, min_duration: 5m },
+  min_recovery: 10m,
+}
+
+test "the silence before a recovery only counts as a breach if another breach follows soon" {
+  expect story(watchful, [(0, -17), (9, -17), (20, -21), (40, -21)]) == ""
+  expect story(watchful, [(0, 30), (600, -21), (620, -21)]) == ""
+  expect story(watchful, [(0, 30), (600, -21), (605, -17), (606, -21), (620, -21)])
+    == "605 opened 0.., 620 closed 0..606"
+}
+
+test "a silence after a critical reading counts toward the excess, but not the worst level" {
+  episode = last_episode(watchful, [reading(0, 30), reading(600, -17)])
+  expect episode.worst == :warning and episode.excess.to_float(1m) == 48.0 * 600.0
+}
+
+test "time spent wandering can make two spikes an episode, or a short recovery a lasting one" {
+  expect story(watchful, [(0, -17), (1, -19.9), (600, -17), (601, -21), (620, -21)])
+    == "600 opened 0.., 620 closed 0..601"
+  expect story(watchful, [(0, -17), (10, -17), (11, -20), (12, -18), (21, -17), (31, -17)])
+    == "10 opened 0.., 21 closed 0..11, 31 opened 21.., finished 21.."
+}
+
+test "an episode stays open for as long as the value wanders after its recovery" {
+  expect story(watchful, [(0, -17), (10, -17), (11, -21), (30, -19), (9000, -19)])
+    == "10 opened 0.., finished 0..11"
+}
+
+test "a critical spike that ends a lasting recovery keeps the alarm critical, or else closes it" {
+  series: List<(Int, Value)> = [
+    (0, -9),
+    (5, -9),
+    (10, -15),
+    (20, -9),
+    (21, -15),
+    (31, -9),
+    (32, -15),
+    (42, -15),
+  ]
+
+  expect story(watchful, series)
+    == "5 opened 0.. critical, 5 escalated, 42 eased, finished 0.. critical"
+  expect story(watchful, [(0, -9), (5, -9), (10, -21), (20, -9)])
+    == "5 opened 0.. critical, 5 escalated, 20 closed 0..10 critical"
+}
+
+test "one reading from the far future is accepted, and the true ones after it are refused" {
+  var monitor = Monitor.new(watchful)
+  _ = monitor.add(reading(0, -17))
+  _ = monitor.add(reading(50_000_000, -17))
+  expect monitor.add(reading(5, -21)) fails OutOfOrder { .. }
+  expect monitor.severity() == :warning
+}
