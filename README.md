@@ -45,9 +45,12 @@ and memory. For a range with two sides, such as 2 to 8 °C, use one limit `:abov
 | `monitor.finish()` | Ends the series, and closes and returns the episode that's still open, if any. |
 
 A limit whose levels aren't nested, or that has a negative duration, fails with `BadLimit`. A reading
-that goes back in time fails with `OutOfOrder`, and changes nothing. A `Value` is an exact decimal
-with six places, up to about ±9 trillion. Make one with `Value.read(text)` or
-`Value.from_float(x, :half_even)`, which return none for what doesn't fit, such as NaN.
+that goes back in time fails with `OutOfOrder`, and changes nothing, so catch that and carry on.
+Call `finish` before you drop or replace a monitor, or its open episode is never closed.
+
+A `Value` is an exact decimal with six places, up to about ±9 trillion. Make one with
+`Value.read(text)` or `Value.from_float(x, :half_even)`, which return none for what doesn't fit, such
+as NaN. `from_float` rounds to six places, but `read` returns none if it would have to round.
 
 ## How readings become episodes
 - A reading is *breaching* if it's beyond the trigger, *recovered* if it's at the recovery level or
@@ -64,12 +67,13 @@ with six places, up to about ±9 trillion. Make one with `Value.read(text)` or
   the distance beyond the warning trigger multiplied by time, with each reading held until the next.
 
 Only readings move time on. If your sensor reports only changes, repeat its last value on a timer.
+If its clock can jump ahead, check each time first, since every earlier one is refused after that.
 
 ## What's proved
 For every limit and series:
 - Episodes never overlap, and are at least `min_recovery` apart.
-- Each episode is opened once and closed exactly once, by an event or by `finish` (proved.stet).
-- A wandering reading never opens or closes an episode.
+- If you call `finish`, each episode is opened once and closed exactly once (proved.stet).
+- A wandering reading never opens or closes an episode, though its time counts toward doing so.
 - The episodes are exactly those that the rules above define (stretches.stet), each with the right
   start, end, peak, worst level and excess. That holds for `find_episodes` and for a `Monitor`.
 - `severity()` is the level that those rules define, and the events report each change of it once.
@@ -89,13 +93,16 @@ reading to another, with only brief recoveries between, and is in breach for `mi
   until a recovery from that level has lasted. It's never at a level without a lasting breach, and
   it has left a level once a recovered reading shows that a recovery from it has lasted.
 
-**Where the proofs stop.** They're about the readings that you give. A breach is measured to its
-last breaching reading, so one that only reaches `min_duration` in the silence after that isn't
-reported. They're also about one `Monitor`, and the compiler refuses to copy one or finish it twice.
+**Where the proofs stop.** NOTES.md has an example of each, and what could be done instead.
+- A breach is measured to its last breaching reading. One that only reaches `min_duration` in the
+  silence or the wandering after that isn't reported, or if it's critical, doesn't raise the level.
+- An alarm needn't stand down until a recovered reading shows that the recovery has lasted. So
+  wandering can keep it on, and lone critical spikes can keep it critical.
+- The compiler refuses to copy a `Monitor` or finish it twice, but doesn't make you finish it.
 
 **Only tested:** the words of a refusal, the conversion by `to_float`, and the example above, which
 a script runs from a new project. The tests also compare the package with a slow model at every
-reading, and run a year of one-second readings. Nothing checks that a monitor's time and memory are
-constant, though it has no loop and holds no list.
+reading, and run a year of one-second readings. That a monitor takes constant memory, and constant
+time for each reading, was only measured by hand, up to 100 million readings.
 
 **Checked at run time:** `to_float` panics if its unit isn't positive.

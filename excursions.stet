@@ -39,7 +39,7 @@ pub OutOfOrder is Shown {
 }
 
 // Follows one series of readings against one limit. It's unique, since a copy could close the same
-// episode a second time.
+// episode a second time. Call `finish` before dropping one, or its open episode is never closed.
 pub unique type Monitor {
   limit: Limit,
   latest: Reading?,
@@ -258,7 +258,8 @@ pub fn Monitor.severity(self) -> Severity? {
     due_alarm_is_on(@limit, :critical, @readings)
   }
 
-  // It's never on without a lasting breach, and never sticks.
+  // It's never on without a lasting breach, and leaves a level once a recovered reading shows that
+  // a recovery from it has lasted.
   claim if result is not none {
     @current() is some(episode) and is_warranted(@limit, episode, @readings)
   } by {
