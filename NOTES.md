@@ -1,47 +1,44 @@
 # Notes
+The examples are (minute, °C). The warning is above -18 for 10 minutes, and recovers at -20. Critical
+is above -10 for 5 minutes, and recovers at -12. A recovery has to last 10 minutes. There's no
+longest silence unless one is given.
 
 ## Open questions about the spec
-The examples are (minute, °C). The warning is above -18 for 10 minutes, and recovers at -20. Critical
-is above -10 for 5 minutes, and recovers at -12. A recovery has to last 10 minutes.
-
-- **Should the silence after a breaching reading be able to confirm the breach?** Here the earlier
-  value holds, however long the silence, but only a breaching reading confirms. So (0, -17) (9, -17)
-  (20, -21) is no episode, and nor is (0, 30) (600, -21), unless a spike follows within 10 minutes.
-  And (0, 30) (600, -17) is only a warning, though its excess counts ten hours at 30 °C. If any next
-  reading could confirm, none of those would be missed or understated. But one noisy reading would
-  then be an episode whenever the next is `min_duration` away.
-- **Does wandering count toward a minimum duration?** Here it continues whatever came before it, a
-  breach or a recovery, and its time counts toward that. So (0, -17) (1, -19.9) (600, -17) is a
-  ten-hour episode, and (11, -20) (12, -18) (21, -17) splits one in two. But a wandering reading
-  never opens or closes an episode, so one that has recovered stays open for as long as the value
-  wanders. If wandering paused both counts, a hovering freezer would be reported later.
-- **What should a critical spike do when it ends a lasting recovery?** If the recovery was only from
-  the critical level, the alarm stays critical and the wait starts again, so lone spikes can keep it
-  there. If it was from the warning level too, the episode closes, and there's no alarm until the
-  new breach has lasted. Easing in the first case would be consistent, but on a critical reading.
-- **Must a caller finish each monitor?** Here it's up to them. One that's dropped, replaced to change
-  its limit, or lost in a restart never closes its open episode, and a monitor can't be saved.
-  `must finish` would have the compiler refuse the first two. Callers would then have to catch every
-  failure while they hold a monitor, and couldn't use `Map.get_or_insert_by` for one.
-- **Should a reading from the far future be refused?** Here it's accepted, since the package has no
-  clock. It can confirm a breach or end a recovery, and every true reading after it fails with
-  `OutOfOrder` until the caller starts a new monitor. A longest allowed gap would stop that, but
-  would also refuse the first reading after a real outage.
-- **Are breaches joined before or after they're confirmed?** Before, or a freezer that dips back for
-  a moment every few minutes would never be reported. The recoveries between them don't count toward
-  the minimum duration, so two far-apart spikes don't make a long breach.
+- **When a critical breach is timed afresh after a gap, can a wandering reading start the count?**
+  Here only a critical reading can, since the value may have recovered unseen. With a longest silence
+  of 30, (0, -16) (15, -16) (20, -8) (100, -11) (105, -8) is still a warning, and escalates at
+  (110, -8). If the wandering continued the breach from before the gap, it would escalate at 105.
 
 ## Rules that must always hold
 1. Episodes for one limit never overlap.
 2. Each episode is opened once and closed exactly once, at the latest by `finish`.
 3. An episode is dated from its first breaching reading, and not from when it was confirmed.
 4. Wandering between the trigger level and the recovery level never opens or closes an episode.
-5. A breach that lasts long enough is never missed, and a shorter one is never reported.
+5. A breach that lasts long enough with no gap in it is never missed, and a shorter one is never
+   reported.
 6. A brief recovery never splits an episode, and a lasting one always does.
 7. An episode's peak, worst level and excess are those of its own readings, with none left out.
 8. A live alarm is at the level that the readings warrant, and the events report each change once.
+9. Every gap is reported exactly once, and a reported silence is resumed or withdrawn by the very
+   next accepted reading.
+10. Time that nobody observed never adds excess or confirms a breach.
+11. Telling a monitor the time, however often and whatever the time, never changes its episodes, its
+    level or its gaps.
 
 ## Other rules that a user would notice
+- Only a breaching reading confirms a breach, since one noisy reading mustn't be an episode. So
+  (0, 30) (600, -21) is no episode. Given a longest silence, a long one is reported as a gap.
+- Wandering continues what came before it, a breach or a recovery, and its time counts toward that.
+  So (0, -17) (1, -19.9) (600, -17) is a ten-hour episode, and (11, -20) (12, -18) (21, -17) splits
+  one in two. An episode that has recovered stays open for as long as the value wanders.
+- Breaches are joined before they're confirmed. The recoveries between them don't count toward the
+  minimum duration.
+- A critical spike that ends a recovery from the critical level alone keeps the alarm critical, and
+  the wait starts again. If a recovery from the warning level has lasted too, the episode closes.
+- Finishing a monitor is up to the caller. One that's dropped, replaced or lost in a restart never
+  closes its open episode.
+- Keeping out readings from the far future is up to the caller. One is accepted, and every true
+  reading after it is refused.
 - Readings may share a time, and count in the order given. So an episode can have no length.
 - A critical spike that's shorter than its `min_duration` can be the peak of an episode whose worst
   level is only a warning.
@@ -50,3 +47,13 @@ is above -10 for 5 minutes, and recovers at -12. A recovery has to last 10 minut
 - A breaching reading can close an episode, if the recovery before it had lasted. It begins the next.
 - An episode that's still open has an end while it's in a recovery that may yet be brief. `finish`
   keeps that end.
+- A gap lies between consecutive accepted readings that are more than the longest silence apart. A
+  longest silence of zero or less is refused, and without one there are no gaps.
+- A gap forgets a breach that hasn't opened an episode, and has an unconfirmed critical breach timed
+  afresh. An open episode keeps its level, and a recovery goes on being timed.
+- An episode's unobserved time is that of the gaps between its start and its end, or its latest
+  reading while it has no end. So a gap in a recovery only counts once that turns out to be brief.
+- A monitor doesn't remember the times that it's told. After a stored reading it isn't silent,
+  however old that reading is, until it's told the time again.
+- Finishing a silent monitor reports no gap, and adds no unobserved time, since a gap takes two
+  readings.
