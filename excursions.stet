@@ -4,7 +4,7 @@ pub module
 
 must only panic explicitly
 
-part limits, breaches, candidates, excess, rules, stretches, harms
+part limits, breaches, candidates, excess, gaps, rules, stretches, harms
 part proofs/series, proofs/splitting, proofs/runs, proofs/missed, proofs/warranted, proofs/alarms
 
 pub data Reading { at: Moment, value: Value }
@@ -127,7 +127,8 @@ pub fn find_episodes(limit: Limit, readings: [Reading]) -> List<Episode>
   episodes
 }
 
-// Starts a series. It fails if the limit's levels aren't nested, or a duration is negative.
+// Starts a series. It fails if the limit's levels aren't nested, a duration is negative, or the
+// longest silence is zero or less.
 pub fn Monitor.new(limit: Limit) -> Monitor fails BadLimit {
   claim succeeds == is_sound(limit)
   claim if fails BadLimit(fault) { has_fault(limit, fault) }

@@ -251,8 +251,7 @@ test "a whole series is refused if it's unsorted or its limit is bad" {
   expect find_episodes(Limit { ..freezer, side: :below }, []) fails BadLimit.recovery_beyond_trigger
 }
 
-// The rest show what the open questions in NOTES.md come to today. The owner's answers may change
-// them.
+// The rest show rules from NOTES.md that may surprise a user, for a limit with no longest silence.
 
 const watchful = Limit {
   ..freezer,

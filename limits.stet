@@ -21,10 +21,17 @@ pub data Limit {
   critical: Level? = none,
   // Breaches are joined if the recovery between them is shorter than this.
   min_recovery: Duration = 0s,
+  // The longest silence: readings that are further apart have a gap between them. Without it, a
+  // reading holds until the next, however long that takes.
+  max_silence: Duration? = none,
 }
 
 // Why a limit was refused.
-pub type BadLimit = recovery_beyond_trigger | critical_inside_warning | negative_duration
+pub type BadLimit =
+  | recovery_beyond_trigger
+  | critical_inside_warning
+  | negative_duration
+  | silence_not_positive
 
 pub BadLimit is Shown {
   fn text(self) -> Text {
@@ -32,6 +39,7 @@ pub BadLimit is Shown {
       :recovery_beyond_trigger => "a recovery level is beyond its trigger level"
       :critical_inside_warning => "the critical level isn't at or beyond the warning level"
       :negative_duration => "a duration is negative"
+      :silence_not_positive => "the longest silence is zero or less"
     }
   }
 }
@@ -54,6 +62,7 @@ fn Level.zone(self, side: Side, value: Value) -> Zone {
 // Returns what's wrong with the limit, or none if it can be monitored.
 fn Limit.problem(self) -> BadLimit? {
   if @min_recovery < 0s { return :negative_duration }
+  if @max_silence is some(longest) and longest <= 0s { return :silence_not_positive }
   if @warning.problem(@side) is some(problem) { return problem }
   critical = try @critical
 

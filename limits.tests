@@ -31,6 +31,12 @@ test "a negative duration is refused" {
     == :negative_duration
 }
 
+test "a longest silence has to be more than zero" {
+  limit = Limit { side: :above, warning: too_warm, max_silence: 1us }
+  expect limit.problem() is none
+  expect Limit { ..limit, max_silence: each(0s, -1us) }.problem() == :silence_not_positive
+}
+
 fn problem_with(critical: Level) -> BadLimit? {
   Limit { side: :above, warning: too_warm, critical }.problem()
 }
@@ -49,5 +55,6 @@ test "each reason for refusing a limit has its own words" {
     "recovery_beyond_trigger: a recovery level is beyond its trigger level",
     "critical_inside_warning: the critical level isn't at or beyond the warning level",
     "negative_duration: a duration is negative",
+    "silence_not_positive: the longest silence is zero or less",
   ]
 }

@@ -22,6 +22,7 @@ spec fn is_sound_level(side: Side, level: Level) -> Bool {
 
 internal spec fn is_sound(limit: Limit) -> Bool {
   limit.min_recovery >= 0s
+    and (if limit.max_silence is some(longest) { longest > 0s })
     and is_sound_level(limit.side, limit.warning)
     and if limit.critical is some(critical) {
       is_sound_level(limit.side, critical)
@@ -41,6 +42,7 @@ spec fn has_fault(limit: Limit, fault: BadLimit) -> Bool {
       or past(side, critical.recovery, warning.recovery) < 0
     :negative_duration =>
       limit.min_recovery < 0s or warning.min_duration < 0s or critical.min_duration < 0s
+    :silence_not_positive => limit.max_silence is some(longest) and longest <= 0s
   }
 }
 

@@ -1,0 +1,28 @@
+// The times when a sensor was quiet for too long to guess what it would have read.
+
+part of excursions
+
+// All of the time between two consecutive readings that are more than `max_silence` apart.
+pub data Gap { before: Reading, after: Reading }
+
+// Returns the gaps of a whole series, in order. It refuses just what `find_episodes` does.
+pub fn find_gaps(limit: Limit, readings: [Reading]) -> List<Gap> fails BadLimit | OutOfOrder {
+  if limit.problem() is some(problem) { fail problem }
+  var gaps = List<Gap>()
+  for i in 1..readings.size {
+    if limit.gap_between(readings[i - 1], readings[i]) is some(gap) { gaps.push(gap) }
+  }
+
+  gaps
+}
+
+// Returns the gap between a reading and the next, if there is one.
+fn Limit.gap_between(self, before: Reading, after: Reading) -> Gap? fails OutOfOrder {
+  if after.at < before.at { fail OutOfOrder { at: after.at, previous: before.at } }
+  if @is_overdue(before, after.at) { Gap { before, after } } else { none }
+}
+
+// Whether more than the longest silence has passed since a reading.
+fn Limit.is_overdue(self, latest: Reading, now: Moment) -> Bool {
+  @max_silence is some(longest) and now - latest.at > longest
+}

@@ -1,0 +1,50 @@
+// Gaps in the readings, as a user sees them.
+import excursions {
+  BadLimit, Gap, Level, Limit, OutOfOrder, Reading, Value, find_episodes, find_gaps,
+}
+
+const freezer = Limit {
+  side: :above,
+  warning: Level { trigger: -18, recovery: -20, min_duration: 15m },
+  critical: Level { trigger: -10, recovery: -12, min_duration: 5m },
+  min_recovery: 10m,
+  max_silence: 30m,
+}
+
+fn minute(n: Int) -> Moment { Moment.epoch() + n * 1m }
+
+fn reading(n: Int, value: Value) -> Reading { Reading { at: minute(n), value } }
+
+fn series(pairs: [(Int, Value)]) -> List<Reading> { pairs.map(((n, value)) => reading(n, value)) }
+
+fn gap(before: (Int, Value), after: (Int, Value)) -> Gap {
+  Gap { before: reading(before.0, before.1), after: reading(after.0, after.1) }
+}
+
+test "there's a gap only when readings are more than the longest silence apart" {
+  expect find_gaps(freezer, series([(0, -15), (30, -15)])) == []
+  expect find_gaps(freezer, series([(0, -15), (31, -15)])) == [gap((0, -15), (31, -15))]
+  just_late = Reading { at: minute(30) + 1us, value: -15 }
+  expect find_gaps(freezer, [reading(0, -15), just_late]).size == 1
+}
+
+test "a series' gaps are listed in order, each with both of its readings" {
+  expect find_gaps(freezer, series([(0, 30), (600, -21), (605, -17)])) == [gap((0, 30), (600, -21))]
+  expect find_gaps(freezer, series([(0, 1), (0, 2), (40, 3), (80, 4), (80, 5)]))
+    == [gap((0, 2), (40, 3)), gap((40, 3), (80, 4))]
+  expect find_gaps(freezer, []) == [] and find_gaps(freezer, [reading(500, -21)]) == []
+}
+
+test "without a longest silence there are no gaps" {
+  expect find_gaps(Limit { ..freezer, max_silence: none }, series([(0, -15), (4320, -16)])) == []
+}
+
+test "gaps are refused for the same fault as episodes" {
+  unsorted = series([(0, -21), (90, -21), (50, -21), (40, -21)])
+  expect find_gaps(freezer, unsorted) fails OutOfOrder { at: minute(50), previous: minute(90) }
+  expect find_episodes(freezer, unsorted) fails OutOfOrder { at: minute(50), previous: minute(90) }
+
+  bad = Limit { ..freezer, max_silence: 0s }
+  expect find_gaps(bad, unsorted) fails BadLimit.silence_not_positive
+  expect find_episodes(bad, unsorted) fails BadLimit.silence_not_positive
+}
