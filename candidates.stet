@@ -3,7 +3,7 @@
 part of excursions
 
 // What's known of an episode, from its first breaching reading on. It's dropped without an event if
-// it ends before it's confirmed.
+// it ends, or meets a gap, before it's confirmed.
 type Candidate {
   warning: Breach,
   critical: Breach? = none,
@@ -32,6 +32,14 @@ fn Candidate.follow_critical(edit self, limit: Limit, reading: Reading) {
   edit breach = @critical else return
   breach.advance(zone, reading.at, level.min_duration)
   if breach.is_confirmed { @worst = :critical }
+}
+
+// Returns what's left of the candidate after a gap, which is only what had been confirmed. Once an
+// episode is open its warning has nothing more to confirm, so that count needn't start again.
+fn Candidate.across_gap(take self) -> Candidate? {
+  severity = try @severity()
+  if severity != :critical { @critical = none }
+  self
 }
 
 // A confirmed critical breach opens the episode without waiting for the warning to be confirmed.

@@ -22,7 +22,7 @@ pub data Episode {
   // It's critical only if a breach of that level lasted the level's own minimum duration.
   worst: Severity,
   // How far the value was beyond the warning trigger, and for how long. Each reading is taken to
-  // hold until the next.
+  // hold until the next, unless there's a gap between them.
   excess: Excess,
 }
 
@@ -208,8 +208,9 @@ pub fn Monitor.add(edit self, reading: Reading) -> List<Event> fails OutOfOrder 
   }
 
   if @latest is some(latest) {
-    if reading.at < latest.at { fail OutOfOrder { at: reading.at, previous: latest.at } }
-    if edit @candidate is some(candidate) {
+    if @limit.gap_between(latest, reading) is not none {
+      @candidate = @candidate?.across_gap()
+    } else if edit @candidate is some(candidate) {
       candidate.excess.units += @limit.excess_units(latest, reading.at)
     }
   }

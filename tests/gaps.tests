@@ -1,6 +1,6 @@
 // Gaps in the readings, as a user sees them.
 import excursions {
-  BadLimit, Gap, Level, Limit, OutOfOrder, Reading, Value, find_episodes, find_gaps,
+  BadLimit, Episode, Gap, Level, Limit, OutOfOrder, Reading, Value, find_episodes, find_gaps,
 }
 
 const freezer = Limit {
@@ -47,4 +47,57 @@ test "gaps are refused for the same fault as episodes" {
   bad = Limit { ..freezer, max_silence: 0s }
   expect find_gaps(bad, unsorted) fails BadLimit.silence_not_positive
   expect find_episodes(bad, unsorted) fails BadLimit.silence_not_positive
+}
+
+fn clock(at: Moment) -> Text { "{at.seconds() / 60}" }
+
+fn point(it: Reading) -> Text {
+  "({clock(it.at)}, {it.value.text().without_trailing_zeros()})"
+}
+
+fn summary(episode: Episode) -> Text {
+  end = episode.end.map(clock) else ""
+  excess = episode.excess.to_float(1m)
+  "{clock(episode.start)}..{end} {episode.worst}, peak {point(episode.peak)}, excess {excess}"
+}
+
+fn episodes(pairs: [(Int, Value)], limit: Limit = freezer) -> List<Text> {
+  find_episodes(limit, series(pairs)).map(summary)
+}
+
+test "the longest silence counts toward a breach, but a gap doesn't" {
+  expect episodes([(0, -15), (30, -15)]) == ["0.. warning, peak (0, -15), excess 90"]
+  expect episodes([(0, -15), (31, -15)]) == []
+  expect episodes([(0, -8), (31, -8)]) == []
+}
+
+test "a gap forgets a breach that hasn't opened an episode" {
+  doors: List<(Int, Value)> = [(0, -15), (4320, -16), (4335, -16)]
+  expect find_gaps(freezer, series(doors)) == [gap((0, -15), (4320, -16))]
+  expect episodes(doors) == ["4320.. warning, peak (4320, -16), excess 30"]
+  expect episodes([(0, 30), (600, -21), (605, -17)]) == []
+}
+
+test "a forgotten breach isn't continued by wandering, or joined across a brief recovery" {
+  expect episodes([(0, -16), (14, -16), (50, -19), (70, -16)]) == []
+  patient = Limit { ..freezer, min_recovery: 60m }
+  expect episodes([(0, -16), (14, -22), (50, -16), (55, -16)], patient) == []
+}
+
+test "an unconfirmed critical breach is timed afresh after a gap" {
+  pairs: List<(Int, Value)> = [(0, -16), (15, -16), (20, -8), (24, -8), (100, -8), (104, -8)]
+  expect episodes(pairs) == ["0.. warning, peak (20, -8), excess 120"]
+  expect episodes(pairs + [(105, -8)]) == ["0.. critical, peak (20, -8), excess 130"]
+}
+
+test "after a gap, only a critical reading starts the critical count" {
+  pairs: List<(Int, Value)> = [(0, -16), (15, -16), (20, -8), (100, -11), (105, -8)]
+  expect episodes(pairs) == ["0.. warning, peak (20, -8), excess 75"]
+  expect episodes(pairs + [(110, -8)]) == ["0.. critical, peak (20, -8), excess 125"]
+}
+
+test "a brief recovery with a gap in it is still joined" {
+  patient = Limit { ..freezer, min_recovery: 60m }
+  expect episodes([(0, -16), (15, -16), (20, -22), (60, -16), (65, -22)], patient)
+    == ["0..65 warning, peak (0, -16), excess 50"]
 }

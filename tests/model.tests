@@ -1,12 +1,27 @@
 // Compares the package with a slow model, which looks at a whole series at once and calls none of
 // the package's code.
 import excursions {
-  Episode, Excess, Level, Limit, Monitor, Reading, Severity, Side, Value, find_episodes,
+  Episode, Excess, Gap, Level, Limit, Monitor, Reading, Severity, Side, Value, find_episodes,
+  find_gaps,
 }
 
 // How far a value is on the bad side of a mark, in millionths.
 fn past(side: Side, value: Value, mark: Value) -> i128 {
   if side == :above { i128(value.units) - mark.units } else { i128(mark.units) - value.units }
+}
+
+fn has_gap_after(limit: Limit, readings: [Reading], i: Int) -> Bool {
+  next = readings.get(i + 1) else return false
+  limit.max_silence is some(longest) and next.at - readings[i].at > longest
+}
+
+fn model_gaps(limit: Limit, readings: [Reading]) -> List<Gap> {
+  var gaps = List<Gap>()
+  for i, before in readings {
+    if has_gap_after(limit, readings, i) { gaps.push(Gap { before, after: readings[i + 1] }) }
+  }
+
+  gaps
 }
 
 // Positions in a series: a breach's first reading, and the one that recovers or else the size.
@@ -31,15 +46,21 @@ fn joined_breaches(limit: Limit, level: Level, readings: [Reading]) -> List<List
 }
 
 // The positions of the breaching readings by which a group has been in breach for long enough.
-fn confirmations(side: Side, level: Level, readings: [Reading], group: [Stretch]) -> List<Int> {
-  var found = List<Int>(), lasted = 0s
-  for stretch in group {
-    for i in stretch.first..stretch.stop {
-      if past(side, readings[i].value, level.trigger) > 0 and lasted >= level.min_duration {
-        found.push(i)
-      }
+// After a gap, the count starts again at the next breaching reading.
+fn confirmations(limit: Limit, level: Level, readings: [Reading], group: [Stretch]) -> List<Int> {
+  var found = List<Int>(), lasted: Duration? = none
+  for i in group[0].first..group[group.size - 1].stop {
+    if past(limit.side, readings[i].value, level.trigger) > 0 {
+      so_far = lasted else 0s
+      if so_far >= level.min_duration { found.push(i) }
+      lasted = so_far
+    }
 
-      if readings.get(i + 1) is some(next) { lasted += next.at - readings[i].at }
+    next = readings.get(i + 1) else break
+    if has_gap_after(limit, readings, i) {
+      lasted = none
+    } else if group.any(stretch => stretch.first <= i < stretch.stop) {
+      lasted = lasted.map(so_far => so_far + (next.at - readings[i].at))
     }
   }
 
@@ -49,16 +70,17 @@ fn confirmations(side: Side, level: Level, readings: [Reading], group: [Stretch]
 fn critical_confirmations(limit: Limit, readings: [Reading]) -> List<Int> {
   level = limit.critical else return []
   joined_breaches(limit, level, readings)
-    .flat_map(group => confirmations(limit.side, level, readings, group))
+    .flat_map(group => confirmations(limit, level, readings, group))
 }
 
-fn model_episodes(limit: Limit, readings: [Reading]) -> List<Episode> {
+// The episodes of a part of a series, in which no gap forgets a breach.
+fn part_episodes(limit: Limit, readings: [Reading]) -> List<Episode> {
   critical = critical_confirmations(limit, readings)
   var episodes = List<Episode>()
   for group in joined_breaches(limit, limit.warning, readings) {
     (first, stop) = (group[0].first, group[group.size - 1].stop)
     is_critical = critical.any(i => first <= i < stop)
-    if not is_critical and confirmations(limit.side, limit.warning, readings, group).is_empty() {
+    if not is_critical and confirmations(limit, limit.warning, readings, group).is_empty() {
       continue
     }
 
@@ -66,6 +88,7 @@ fn model_episodes(limit: Limit, readings: [Reading]) -> List<Episode> {
     for i in first..stop {
       if past(limit.side, readings[i].value, peak.value) > 0 { peak = readings[i] }
       next = readings.get(i + 1) else break
+      if has_gap_after(limit, readings, i) { continue }
       units += max(past(limit.side, readings[i].value, limit.warning.trigger), 0)
         * (next.at - readings[i].at).micros()
     }
@@ -91,16 +114,38 @@ fn has_recovered_since(limit: Limit, level: Level, readings: [Reading], from: In
   })
 }
 
-// The level that the series is at after its last reading.
-fn model_severity(limit: Limit, readings: [Reading]) -> Severity? {
+// The level that such a part is at after its last reading.
+fn part_severity(limit: Limit, readings: [Reading]) -> Severity? {
   first = (try joined_breaches(limit, limit.warning, readings).last())[0].first
-  if model_episodes(limit, readings[first..]).is_empty() { return none }
+  if part_episodes(limit, readings[first..]).is_empty() { return none }
   if has_recovered_since(limit, limit.warning, readings, first) { return none }
   if limit.critical is some(level) and critical_confirmations(limit, readings).last() is some(i) {
     if i >= first and not has_recovered_since(limit, level, readings, i) { return :critical }
   }
 
   :warning
+}
+
+// Cuts a series at each gap that begins with no episode open, since nothing is kept across those.
+fn parts(limit: Limit, readings: [Reading]) -> List<List<Reading>> {
+  var found = List<List<Reading>>(), from = 0
+  for i in 0..readings.size {
+    if has_gap_after(limit, readings, i) and part_severity(limit, readings[from..i + 1]) is none {
+      found.push(readings[from..i + 1])
+      from = i + 1
+    }
+  }
+
+  found.push(readings[from..])
+  found
+}
+
+fn model_episodes(limit: Limit, readings: [Reading]) -> List<Episode> {
+  parts(limit, readings).flat_map(part => part_episodes(limit, part))
+}
+
+fn model_severity(limit: Limit, readings: [Reading]) -> Severity? {
+  part_severity(limit, try parts(limit, readings).last())
 }
 
 // Follows the events as a user would, and expects them to agree with the model at every reading.
@@ -136,6 +181,7 @@ fn expect_agreement(limit: Limit, readings: [Reading]) {
   }
 
   expect find_episodes(limit, readings) == model_episodes(limit, readings)
+  expect find_gaps(limit, readings) == model_gaps(limit, readings)
 }
 
 // With so few values and times, readings often land exactly on a level or a deadline.
@@ -183,13 +229,17 @@ test "it agrees with the model on generated limits and series" (
   setup: Setup,
   steps: List<(Small, Height)>,
 ) {
-  expect_agreement(setup.limit(), series(setup.side, steps))
+  readings = series(setup.side, steps)
+  expect_agreement(setup.limit(), readings)
+  for max_silence in [1s, 2s] {
+    expect_agreement(Limit { ..setup.limit(), max_silence }, readings)
+  }
 }
 
 test "it agrees with the model at extreme values and times" (
   side: Side,
   marks: [Value; 4],
-  waits: [Duration; 3],
+  waits: [Duration; 4],
   unsorted: List<Reading>,
 ) {
   levels = if side == :above { marks.sorted() } else { marks.sorted().reversed() }
@@ -200,7 +250,9 @@ test "it agrees with the model at extreme values and times" (
     min_recovery: waits[2].abs(),
   }
 
-  expect_agreement(limit, unsorted.sorted_by(reading => reading.at))
+  readings = unsorted.sorted_by(reading => reading.at)
+  expect_agreement(limit, readings)
+  expect_agreement(Limit { ..limit, max_silence: max(waits[3].abs(), 1us) }, readings)
 }
 
 test "it agrees with the model on every series of five readings" {
@@ -209,6 +261,17 @@ test "it agrees with the model on every series of five readings" {
   limit = Setup { side: :above, has_critical: true, bands: [1, 2, 1], waits }.limit()
   for code in 0..5.pow(5) {
     steps = List<(Small, Height)>.filled_by(5, i => (1, 1 + code / 5.pow(i) % 5))
+    expect_agreement(limit, series(:above, steps))
+  }
+}
+
+test "it agrees with the model on every series of four readings, wherever the gaps are" {
+  waits: [Small; 3] = each([0, 0, 0], [0, 1, 3], [1, 0, 2], [1, 1, 3])
+  setup = Setup { side: :above, has_critical: true, bands: [1, 2, 1], waits }
+  limit = Limit { ..setup.limit(), max_silence: 1s }
+  pauses: [Small; 4] = [1, each(1, 2), each(1, 2), each(1, 2)]
+  for code in 0..5.pow(4) {
+    steps = List<(Small, Height)>.filled_by(4, i => (pauses[i], 1 + code / 5.pow(i) % 5))
     expect_agreement(limit, series(:above, steps))
   }
 }
