@@ -10,6 +10,10 @@ type Candidate {
   peak: Reading,
   worst: Severity = :warning,
   excess: Excess = Excess {},
+  // The total length of its gaps, and of those before its end. They differ by the gaps in a
+  // recovery, which only count if it turns out to be brief.
+  gap_time: Duration = 0s,
+  unobserved: Duration = 0s,
 }
 
 // Takes in a reading that doesn't end the candidate.
@@ -17,6 +21,7 @@ fn Candidate.advance(edit self, limit: Limit, reading: Reading) {
   if limit.side.is_beyond(reading.value, @peak.value) { @peak = reading }
   zone = limit.warning.zone(limit.side, reading.value)
   @warning.advance(zone, reading.at, limit.warning.min_duration)
+  if zone == :breaching { @unobserved = @gap_time }
   @follow_critical(limit, reading)
 }
 
@@ -36,9 +41,11 @@ fn Candidate.follow_critical(edit self, limit: Limit, reading: Reading) {
 
 // Returns what's left of the candidate after a gap, which is only what had been confirmed. Once an
 // episode is open its warning has nothing more to confirm, so that count needn't start again.
-fn Candidate.across_gap(take self) -> Candidate? {
+fn Candidate.across(take self, gap: Gap) -> Candidate? {
   severity = try @severity()
   if severity != :critical { @critical = none }
+  @gap_time += gap.after.at - gap.before.at
+  if @warning.recovered_at is none { @unobserved = @gap_time }
   self
 }
 
@@ -56,5 +63,6 @@ fn Candidate.episode(self) -> Episode? {
     peak: @peak,
     worst: @worst,
     excess: @excess,
+    unobserved: @unobserved,
   }
 }

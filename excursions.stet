@@ -24,6 +24,9 @@ pub data Episode {
   // How far the value was beyond the warning trigger, and for how long. Each reading is taken to
   // hold until the next, unless there's a gap between them.
   excess: Excess,
+  // The total length of the gaps between its start and its end, or its latest reading while it has
+  // no end.
+  unobserved: Duration = 0s,
 }
 
 // What a reading changed. Each case holds the episode as it stands after that reading.
@@ -208,8 +211,8 @@ pub fn Monitor.add(edit self, reading: Reading) -> List<Event> fails OutOfOrder 
   }
 
   if @latest is some(latest) {
-    if @limit.gap_between(latest, reading) is not none {
-      @candidate = @candidate?.across_gap()
+    if @limit.gap_between(latest, reading) is some(gap) {
+      @candidate = @candidate?.across(gap)
     } else if edit @candidate is some(candidate) {
       candidate.excess.units += @limit.excess_units(latest, reading.at)
     }

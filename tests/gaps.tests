@@ -58,7 +58,10 @@ fn point(it: Reading) -> Text {
 fn summary(episode: Episode) -> Text {
   end = episode.end.map(clock) else ""
   excess = episode.excess.to_float(1m)
-  "{clock(episode.start)}..{end} {episode.worst}, peak {point(episode.peak)}, excess {excess}"
+  text =
+    "{clock(episode.start)}..{end} {episode.worst}, peak {point(episode.peak)}, excess {excess}"
+  if episode.unobserved == 0s { return text }
+  "{text}, {episode.unobserved.float_seconds() / 60.0} unobserved"
 }
 
 fn episodes(pairs: [(Int, Value)], limit: Limit = freezer) -> List<Text> {
@@ -86,18 +89,32 @@ test "a forgotten breach isn't continued by wandering, or joined across a brief 
 
 test "an unconfirmed critical breach is timed afresh after a gap" {
   pairs: List<(Int, Value)> = [(0, -16), (15, -16), (20, -8), (24, -8), (100, -8), (104, -8)]
-  expect episodes(pairs) == ["0.. warning, peak (20, -8), excess 120"]
-  expect episodes(pairs + [(105, -8)]) == ["0.. critical, peak (20, -8), excess 130"]
+  expect episodes(pairs) == ["0.. warning, peak (20, -8), excess 120, 76 unobserved"]
+  expect episodes(pairs + [(105, -8)]) == ["0.. critical, peak (20, -8), excess 130, 76 unobserved"]
 }
 
 test "after a gap, only a critical reading starts the critical count" {
   pairs: List<(Int, Value)> = [(0, -16), (15, -16), (20, -8), (100, -11), (105, -8)]
-  expect episodes(pairs) == ["0.. warning, peak (20, -8), excess 75"]
-  expect episodes(pairs + [(110, -8)]) == ["0.. critical, peak (20, -8), excess 125"]
+  expect episodes(pairs) == ["0.. warning, peak (20, -8), excess 75, 80 unobserved"]
+  expect episodes(pairs + [(110, -8)]) == ["0.. critical, peak (20, -8), excess 125, 80 unobserved"]
 }
 
 test "a brief recovery with a gap in it is still joined" {
   patient = Limit { ..freezer, min_recovery: 60m }
   expect episodes([(0, -16), (15, -16), (20, -22), (60, -16), (65, -22)], patient)
-    == ["0..65 warning, peak (0, -16), excess 50"]
+    == ["0..65 warning, peak (0, -16), excess 50, 40 unobserved"]
+}
+
+test "a gap is unobserved time if it comes before the episode's end, and not if it comes after" {
+  expect episodes([(0, -16), (15, -16), (100, -22), (110, -22)])
+    == ["0..100 warning, peak (0, -16), excess 30, 85 unobserved"]
+  expect episodes([(0, -16), (15, -16), (20, -22), (200, each(-16, -19, -22))])
+    == ["0..20 warning, peak (0, -16), excess 40"]
+}
+
+test "an episode's gaps add up, and the next episode has none of them" {
+  expect episodes([(0, -16), (15, -16), (50, -19), (90, -22), (130, -16), (145, -16)]) == [
+    "0..90 warning, peak (0, -16), excess 30, 75 unobserved",
+    "130.. warning, peak (130, -16), excess 30",
+  ]
 }

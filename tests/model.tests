@@ -84,11 +84,15 @@ fn part_episodes(limit: Limit, readings: [Reading]) -> List<Episode> {
       continue
     }
 
-    var units: i128 = 0, peak = readings[first]
+    var units: i128 = 0, peak = readings[first], unobserved = 0s
     for i in first..stop {
       if past(limit.side, readings[i].value, peak.value) > 0 { peak = readings[i] }
       next = readings.get(i + 1) else break
-      if has_gap_after(limit, readings, i) { continue }
+      if has_gap_after(limit, readings, i) {
+        unobserved += next.at - readings[i].at
+        continue
+      }
+
       units += max(past(limit.side, readings[i].value, limit.warning.trigger), 0)
         * (next.at - readings[i].at).micros()
     }
@@ -99,6 +103,7 @@ fn part_episodes(limit: Limit, readings: [Reading]) -> List<Episode> {
       peak,
       worst: if is_critical { :critical } else { :warning },
       excess: Excess { units },
+      unobserved,
     })
   }
 
