@@ -29,10 +29,20 @@ pub data Episode {
   unobserved: Duration = 0s,
 }
 
-// What a reading changed. Each case holds the episode as it stands after that reading.
+// What a reading or the time changed. An episode is given as it stands after that reading.
 // An episode has escalated when it becomes critical, even as it opens, and has eased when it goes
 // back to a warning. One that closes while it's critical doesn't ease first.
-pub type Event = opened(Episode) | escalated(Episode) | eased(Episode) | closed(Episode)
+pub type Event =
+  | opened(Episode)
+  | escalated(Episode)
+  | eased(Episode)
+  | closed(Episode)
+  // Nothing has come since this reading, for more than the longest silence.
+  | silent(Reading)
+  // A reading has ended the silence.
+  | resumed(Gap)
+  // A reading that was sent late has shown that the silence was no gap after all.
+  | withdrawn
 
 // A reading was dated before the one that came ahead of it.
 pub data OutOfOrder { at: Moment, previous: Moment }
@@ -47,6 +57,8 @@ pub unique type Monitor {
   limit: Limit,
   latest: Reading?,
   candidate: Candidate?,
+  // Whether a silence has been reported since the latest reading.
+  is_silent: Bool = false,
   // Every reading that has been accepted, which only the proofs see. They take no memory.
   readings: ProofOnly<List<Reading>> = proof_only([]),
 }
@@ -122,8 +134,10 @@ pub fn find_episodes(limit: Limit, readings: [Reading]) -> List<Episode>
       episodes.is_empty() and monitor.candidate is none
     }
 
-    // A reading closes at most one episode, and does that before anything else.
-    if monitor.add(reading).first() is some(:closed(episode)) { episodes.push(episode) }
+    // A reading closes at most one episode.
+    if monitor.add(reading).first_where(event => event is :closed(_)) is some(:closed(episode)) {
+      episodes.push(episode)
+    }
   }
 
   if monitor.finish() is some(episode) { episodes.push(episode) }
@@ -171,7 +185,7 @@ pub fn Monitor.add(edit self, reading: Reading) -> List<Event> fails OutOfOrder 
       match event {
         :escalated(_) => @limit.critical is some(level) and breaches(@limit.side, level, reading)
         :eased(_) => @limit.critical is some(level) and recovers(@limit.side, level, reading)
-        :opened(_) | :closed(_) => true
+        :opened(_) | :closed(_) | :silent(_) | :resumed(_) | :withdrawn => true
       }
     }
   }
@@ -210,18 +224,24 @@ pub fn Monitor.add(edit self, reading: Reading) -> List<Event> fails OutOfOrder 
     @earliest_start() is some(at) and at >= before
   }
 
+  var events = List<Event>()
   if @latest is some(latest) {
     if @limit.gap_between(latest, reading) is some(gap) {
+      if not @is_silent { events.push(:silent(latest)) }
+      events.push(:resumed(gap))
       @candidate = @candidate?.across(gap)
-    } else if edit @candidate is some(candidate) {
-      candidate.excess.units += @limit.excess_units(latest, reading.at)
+    } else {
+      if @is_silent { events.push(:withdrawn) }
+      if edit @candidate is some(candidate) {
+        candidate.excess.units += @limit.excess_units(latest, reading.at)
+      }
     }
   }
 
+  @is_silent = false
   @latest = reading
   @readings = proof_only(@readings + [reading])
   zone = @limit.warning.zone(@limit.side, reading.value)
-  var events = List<Event>()
   if @candidate?.warning.ending(zone, reading.at, @limit.min_recovery) is some(end) {
     if @candidate?.episode() is some(episode) { events.push(:closed(Episode { ..episode, end })) }
     @candidate = none
@@ -239,6 +259,20 @@ pub fn Monitor.add(edit self, reading: Reading) -> List<Event> fails OutOfOrder 
   if before != :critical and after == :critical { events.push(:escalated(episode)) }
   if before == :critical and after != :critical { events.push(:eased(episode)) }
   events
+}
+
+// Tells the monitor the time, and returns `:silent` if that shows a new silence. The time isn't
+// kept, so a stored reading from before it is still accepted.
+pub fn Monitor.tick(edit self, now: Moment) -> List<Event> {
+  latest = @latest else return []
+  if @is_silent or not @limit.is_overdue(latest, now) { return [] }
+  @is_silent = true
+  [:silent(latest)]
+}
+
+// Returns the reading that the monitor has been silent since, or none if it isn't silent.
+pub fn Monitor.silent_since(self) -> Reading? {
+  if @is_silent { @latest } else { none }
 }
 
 // Returns the episode that has been opened and not yet closed, as of the latest reading. It

@@ -23,6 +23,7 @@ fn story(limit: Limit, series: [(Int, Value)]) -> Text {
         :escalated(_) => "{n} escalated"
         :eased(_) => "{n} eased"
         :closed(episode) => "{n} closed {span(episode)}"
+        :silent(_) | :resumed(_) | :withdrawn => panic("these limits have no longest silence")
       })
     }
   }

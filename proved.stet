@@ -26,6 +26,7 @@ pub fn each_episode_is_closed_once(limit: Limit, readings: [Reading]) -> Bool {
           if open != episode.start { return false }
           open = none
         }
+        :silent(_) | :resumed(_) | :withdrawn => {}
       }
     }
   }

@@ -87,11 +87,12 @@ pub spec fn leads_to(open: Moment?, events: [Event], after: Moment?) -> Bool {
     :escalated(episode) | :eased(episode) =>
       open == episode.start and leads_to(open, events[1..], after)
     :closed(episode) => open == episode.start and leads_to(none, events[1..], after)
+    :silent(_) | :resumed(_) | :withdrawn => leads_to(open, events[1..], after)
   }
 }
 
-// Whether an alarm that only hears the events goes from one level to another. Each event has to
-// change its level, so none can be repeated.
+// Whether an alarm that only hears the events goes from one level to another. Each event about an
+// episode has to change its level, so none can be repeated.
 spec fn moves_alarm(level: Severity?, events: [Event], after: Severity?) -> Bool {
   event = events.first() else return level == after
   match event {
@@ -99,6 +100,7 @@ spec fn moves_alarm(level: Severity?, events: [Event], after: Severity?) -> Bool
     :escalated(_) => level == :warning and moves_alarm(:critical, events[1..], after)
     :eased(_) => level == :critical and moves_alarm(:warning, events[1..], after)
     :closed(_) => level is not none and moves_alarm(none, events[1..], after)
+    :silent(_) | :resumed(_) | :withdrawn => moves_alarm(level, events[1..], after)
   }
 }
 

@@ -46,6 +46,9 @@ fn watch(readings: [Reading]) {
         :escalated(_) => "critical"
         :eased(_) => "no longer critical"
         :closed(episode) => "over: {summary(episode)}"
+        :silent(latest) => "no reading since {clock(latest.at)}"
+        :resumed(gap) => "readings are back, after a gap from {clock(gap.before.at)}"
+        :withdrawn => "the readings were only late"
       }
 
       Console.print("{clock(reading.at)} {news}")

@@ -1,6 +1,7 @@
 // Gaps in the readings, as a user sees them.
 import excursions {
-  BadLimit, Episode, Gap, Level, Limit, OutOfOrder, Reading, Value, find_episodes, find_gaps,
+  BadLimit, Episode, Gap, Level, Limit, Monitor, OutOfOrder, Reading, Severity, Value,
+  find_episodes, find_gaps,
 }
 
 const freezer = Limit {
@@ -117,4 +118,108 @@ test "an episode's gaps add up, and the next episode has none of them" {
     "0..90 warning, peak (0, -16), excess 30, 75 unobserved",
     "130.. warning, peak (130, -16), excess 30",
   ]
+}
+
+// Gives the readings to a monitor, and tells what it reported at which minute.
+fn feed(edit monitor: Monitor, pairs: [(Int, Value)]) -> List<Text> {
+  var lines = List<Text>()
+  for (n, value) in pairs {
+    for event in monitor.add(reading(n, value)) {
+      lines.push(match event {
+        :opened(_) => "{n} opened"
+        :escalated(_) => "{n} escalated"
+        :eased(_) => "{n} eased"
+        :closed(episode) => "{n} closed {summary(episode)}"
+        :silent(latest) => "{n} silent {point(latest)}"
+        :resumed(Gap { before, after }) => "{n} resumed {point(before)} {point(after)}"
+        :withdrawn => "{n} withdrawn"
+      })
+    }
+  }
+
+  lines
+}
+
+test "a power cut is reported once, and the alarm stays critical through it" {
+  var monitor = Monitor.new(freezer)
+  expect feed(edit monitor, [(0, -8), (5, -8)]) == ["5 opened", "5 escalated"]
+  expect monitor.tick(minute(35)) == []
+  expect monitor.tick(minute(36)) == [:silent(reading(5, -8))]
+  expect monitor.tick(minute(300)) == []
+  expect monitor.silent_since() == reading(5, -8) and monitor.severity() == :critical
+  expect feed(edit monitor, [(605, -6), (610, -22), (620, -22)]) == [
+    "605 resumed (5, -8) (605, -6)",
+    "620 closed 0..610 critical, peak (605, -6), excess 110, 600 unobserved",
+  ]
+}
+
+test "a breach that's timed afresh escalates no sooner than it has lasted again" {
+  var monitor = Monitor.new(freezer)
+  expect feed(edit monitor, [(0, -16), (15, -16), (20, -8), (24, -8)]) == ["15 opened"]
+  expect feed(edit monitor, [(100, -8), (104, -8), (105, -8)])
+    == ["100 silent (24, -8)", "100 resumed (24, -8) (100, -8)", "105 escalated"]
+}
+
+test "a gap that hadn't been reported is silent and resumed, ahead of the close" {
+  var monitor = Monitor.new(freezer)
+  expect feed(edit monitor, [(0, -16), (15, -16), (20, -22), (200, -16)]) == [
+    "15 opened",
+    "200 silent (20, -22)",
+    "200 resumed (20, -22) (200, -16)",
+    "200 closed 0..20 warning, peak (0, -16), excess 40",
+  ]
+}
+
+test "wandering after a gap leaves a recovered episode open" {
+  var monitor = Monitor.new(freezer)
+  expect feed(edit monitor, [(0, -16), (15, -16), (20, -22), (200, -19)])
+    == ["15 opened", "200 silent (20, -22)", "200 resumed (20, -22) (200, -19)"]
+  expect monitor.current()?.end == minute(20)
+}
+
+test "a recovery that began unseen is timed from the reading that shows it" {
+  var monitor = Monitor.new(freezer)
+  expect feed(edit monitor, [(0, -16), (15, -16), (100, -22), (110, -22)]) == [
+    "15 opened",
+    "100 silent (15, -16)",
+    "100 resumed (15, -16) (100, -22)",
+    "110 closed 0..100 warning, peak (0, -16), excess 30, 85 unobserved",
+  ]
+}
+
+test "a recovery from the critical level is timed through a gap, but a spike doesn't ease it" {
+  (value, severity) = each<(Value, Severity)>((-15, :warning), (-11, :critical), (-8, :critical))
+  var monitor = Monitor.new(freezer)
+  _ = feed(edit monitor, [(0, -8), (5, -8), (6, -15), (100, value)])
+  expect monitor.severity() == severity
+}
+
+test "stored readings withdraw a silence, and a refused one doesn't" {
+  var monitor = Monitor.new(freezer)
+  expect monitor.tick(minute(500)) == []
+  expect feed(edit monitor, [(0, -16)]) == []
+  expect monitor.tick(minute(60)) == [:silent(reading(0, -16))]
+  expect monitor.add(reading(-1, -16)) fails OutOfOrder { .. }
+  expect monitor.silent_since() == reading(0, -16)
+  expect feed(edit monitor, [(10, -16)]) == ["10 withdrawn"]
+  expect monitor.silent_since() is none
+  expect feed(edit monitor, [(20, -16)]) == ["20 opened"]
+  expect monitor.current().map(summary) == "0.. warning, peak (0, -16), excess 40"
+  expect monitor.tick(minute(60)) == [:silent(reading(20, -16))]
+}
+
+test "a stored reading resumes if it still leaves a gap, and an earlier time ends no silence" {
+  var monitor = Monitor.new(freezer)
+  _ = feed(edit monitor, [(0, -21)])
+  expect monitor.tick(minute(500)) == [:silent(reading(0, -21))]
+  expect monitor.tick(minute(each(-5, 10))) == []
+  expect monitor.silent_since() == reading(0, -21)
+  expect feed(edit monitor, [(31, -21)]) == ["31 resumed (0, -21) (31, -21)"]
+}
+
+test "finishing a silent monitor returns its episode as of the latest reading" {
+  var monitor = Monitor.new(freezer)
+  _ = feed(edit monitor, [(0, -8), (5, -8)])
+  expect monitor.tick(minute(300)) == [:silent(reading(5, -8))]
+  expect monitor.finish().map(summary) == "0.. critical, peak (0, -8), excess 50"
 }

@@ -1,7 +1,7 @@
 // Compares the package with a slow model, which looks at a whole series at once and calls none of
 // the package's code.
 import excursions {
-  Episode, Excess, Gap, Level, Limit, Monitor, Reading, Severity, Side, Value, find_episodes,
+  Episode, Event, Excess, Gap, Level, Limit, Monitor, Reading, Severity, Side, Value, find_episodes,
   find_gaps,
 }
 
@@ -153,11 +153,47 @@ fn model_severity(limit: Limit, readings: [Reading]) -> Severity? {
   part_severity(limit, try parts(limit, readings).last())
 }
 
+// The events about silence that the last reading should begin with.
+fn model_silence_events(limit: Limit, readings: [Reading], was_silent: Bool) -> List<Event> {
+  if model_gaps(limit, readings.last_items(2)).first() is some(gap) {
+    return if was_silent { [:resumed(gap)] } else { [:silent(gap.before), :resumed(gap)] }
+  }
+
+  if was_silent { [:withdrawn] } else { [] }
+}
+
+// Tells a monitor each time, and expects a report at the first that's too long after its latest
+// reading. Returns whether there was one.
+fn expect_silence(edit monitor: Monitor, limit: Limit, latest: Reading?, times: [Moment]) -> Bool {
+  var since: Reading? = none
+  for now in times {
+    if since is none
+        and latest is some(last)
+        and has_gap_after(limit, [last, Reading { ..last, at: now }], 0) {
+      expect monitor.tick(now) == [:silent(last)]
+      since = last
+    } else {
+      expect monitor.tick(now) == []
+    }
+
+    expect monitor.silent_since() == since
+  }
+
+  since is not none
+}
+
 // Follows the events as a user would, and expects them to agree with the model at every reading.
-fn expect_agreement(limit: Limit, readings: [Reading]) {
+// `ticks` has the times that the monitor is told before each of the first few.
+fn expect_agreement(limit: Limit, readings: [Reading], ticks: [List<Moment>] = []) {
   var monitor = Monitor.new(limit), closed = List<Episode>(), severity: Severity? = none
   for i, reading in readings {
-    for event in monitor.add(reading) {
+    so_far = readings[..i + 1]
+    was_silent =
+      i < ticks.size and expect_silence(edit monitor, limit, readings.get(i - 1), ticks[i])
+    events = monitor.add(reading)
+    ahead = model_silence_events(limit, so_far, was_silent)
+    expect events.first_items(ahead.size) == ahead and monitor.silent_since() is none
+    for event in events[ahead.size..] {
       match event {
         :opened(episode) => {
           expect severity is none and monitor.current() == episode
@@ -176,10 +212,10 @@ fn expect_agreement(limit: Limit, readings: [Reading]) {
           severity = none
           closed.push(episode)
         }
+        :silent(_) | :resumed(_) | :withdrawn => panic("the model has no such event")
       }
     }
 
-    so_far = readings[..i + 1]
     expect severity == model_severity(limit, so_far) and severity == monitor.severity()
     open: List<Episode> = if monitor.current() is some(episode) { [episode] } else { [] }
     expect closed + open == model_episodes(limit, so_far)
@@ -241,11 +277,26 @@ test "it agrees with the model on generated limits and series" (
   }
 }
 
+type Offset = Int where -3 <= it <= 6
+
+test "it agrees with the model whatever times it's told" (
+  setup: Setup,
+  steps: List<(Small, Height, List<Offset>)>,
+) {
+  readings = series(setup.side, steps.map(step => (step.0, step.1)))
+  ticks = List.filled_by(steps.size, i => steps[i].2.map(offset => readings[i].at + offset * 1s))
+  silences: List<Duration?> = [none, 1s, 2s]
+  for max_silence in silences {
+    expect_agreement(Limit { ..setup.limit(), max_silence }, readings, ticks)
+  }
+}
+
 test "it agrees with the model at extreme values and times" (
   side: Side,
   marks: [Value; 4],
   waits: [Duration; 4],
   unsorted: List<Reading>,
+  ticks: List<List<Moment>>,
 ) {
   levels = if side == :above { marks.sorted() } else { marks.sorted().reversed() }
   limit = Limit {
@@ -257,7 +308,7 @@ test "it agrees with the model at extreme values and times" (
 
   readings = unsorted.sorted_by(reading => reading.at)
   expect_agreement(limit, readings)
-  expect_agreement(Limit { ..limit, max_silence: max(waits[3].abs(), 1us) }, readings)
+  expect_agreement(Limit { ..limit, max_silence: max(waits[3].abs(), 1us) }, readings, ticks)
 }
 
 test "it agrees with the model on every series of five readings" {
