@@ -193,10 +193,10 @@ pub fn Monitor.add(edit self, reading: Reading) -> List<Event> fails OutOfOrder 
   // An episode is closed just when its readings say so, and describes them.
   claim if succeeds {
     if closes_episode(@limit, (old self).stretch(), reading) {
-      result.first() is some(:closed(episode))
+      closed_by(result) is some(episode)
         and describes(@limit, episode, closed_stretch(@limit, (old self).stretch(), reading))
     } else {
-      result.first() is not some(:closed(_))
+      closed_by(result) is none
     }
   }
 
@@ -212,7 +212,7 @@ pub fn Monitor.add(edit self, reading: Reading) -> List<Event> fails OutOfOrder 
   claim if succeeds {
     every i, event in result {
       if event is :closed(episode) {
-        i == 0
+        (every j in 0..i { is_about_silence(result[j]) })
           and episode.start == (old self).current()?.start
           and @earliest_start() is some(at)
           and ends_by(episode, at, @limit.min_recovery)

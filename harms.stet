@@ -41,6 +41,10 @@ spec fn has_lasting_recovery(limit: Limit, level: Level, run: [Reading]) -> Bool
   }
 }
 
+spec fn has_gap(limit: Limit, run: [Reading]) -> Bool {
+  any i in 1..run.size { is_gap(limit, run[i - 1].at, run[i].at) }
+}
+
 // Whether one of the readings breached the level, and none has recovered since.
 spec fn is_out(side: Side, level: Level, run: [Reading]) -> Bool {
   any from in 0..run.size {
@@ -59,12 +63,13 @@ spec fn time_out(side: Side, level: Level, run: [Reading]) -> Int {
   range_list(0, run.size).sum(i => time_out_after(side, level, run, i))
 }
 
-// Whether the run goes from one breaching reading to another, with only brief recoveries between
-// them, and is out for the level's minimum duration in all.
+// Whether the run goes from one breaching reading to another, with no gap and only brief recoveries
+// between them, and is out for the level's minimum duration in all.
 spec fn is_lasting_breach(limit: Limit, level: Level, run: [Reading]) -> Bool {
   run.size > 0
     and breaches(limit.side, level, run[0])
     and breaches(limit.side, level, run[run.size - 1])
+    and not has_gap(limit, run)
     and not has_lasting_recovery(limit, level, run)
     and time_out(limit.side, level, run) >= level.min_duration.micros()
 }

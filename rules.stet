@@ -16,6 +16,15 @@ spec fn recovers(side: Side, level: Level, reading: Reading) -> Bool {
   past(side, reading.value, level.recovery) <= 0
 }
 
+// Whether more than the longest silence passes between two times.
+internal spec fn is_gap(limit: Limit, since: Moment, until: Moment) -> Bool {
+  limit.max_silence is some(longest) and until.micros() - since.micros() > longest.micros()
+}
+
+spec fn follows_gap(limit: Limit, readings: [Reading], next: Reading) -> Bool {
+  readings.last() is some(last) and is_gap(limit, last.at, next.at)
+}
+
 spec fn is_sound_level(side: Side, level: Level) -> Bool {
   past(side, level.trigger, level.recovery) >= 0 and level.min_duration >= 0s
 }
@@ -62,11 +71,14 @@ spec fn are_apart(episodes: [Episode], gap: Duration) -> Bool {
   }
 }
 
-// The time since which every reading has been breaching, or none if the last one isn't.
+// The time since which every reading has been breaching, with no gap, or none if the last one
+// isn't.
 spec fn breaching_since(limit: Limit, readings: [Reading]) -> Moment? {
   last = readings.last() else return none
   if not breaches(limit.side, limit.warning, last) { return none }
-  breaching_since(limit, readings[..readings.size - 1]) else last.at
+  earlier = readings[..readings.size - 1]
+  if follows_gap(limit, earlier, last) { return last.at }
+  breaching_since(limit, earlier) else last.at
 }
 
 // Whether the monitor is counting all of the time from `since` on as a breach.
@@ -104,14 +116,24 @@ spec fn moves_alarm(level: Severity?, events: [Event], after: Severity?) -> Bool
   }
 }
 
+// The episode that the events close, or the first if they were to close several.
+spec fn closed_by(events: [Event]) -> Episode? {
+  :closed(episode) = try events.first_where(event => event is :closed(_)) else return none
+  episode
+}
+
+spec fn is_about_silence(event: Event) -> Bool { event is :silent(_) | :resumed(_) | :withdrawn }
+
 // The earliest that an episode which hasn't been closed yet could start.
 spec fn Monitor.earliest_start(self) -> Moment? { @candidate?.warning.start else @latest?.at }
 
-// What a candidate's fields have to do with each other. The bound keeps the excess from
+// What a candidate's fields have to do with each other. The bounds keep the sums from
 // overflowing.
 spec fn Candidate.is_consistent(self, now: Moment) -> Bool {
   @warning.start <= now
     and (if @warning.recovered_at is some(at) { @warning.start <= at <= now })
     and (if @critical?.is_confirmed == true { @worst == :critical })
+    and 0s <= @warning.paused <= (@warning.recovered_at else now) - @warning.start
+    and 0s <= @gap_time <= now - @warning.start
     and 0 <= @excess.units <= (1 << 64) * (now.micros() - @warning.start.micros())
 }

@@ -21,13 +21,14 @@ spec fn shows_recovery(limit: Limit, level: Level, readings: [Reading], next: Re
   breaches(limit.side, level, next) and since is some(at) and next.at - at >= limit.min_recovery
 }
 
-// The microseconds spent in breach since the last lasting recovery, or none if no breach followed
-// it.
+// The microseconds spent in breach since the last lasting recovery or gap, or none if no breach
+// followed it.
 spec fn time_in_breach(limit: Limit, level: Level, readings: [Reading]) -> Int? {
   last = readings.last() else return none
   earlier = readings[..readings.size - 1]
   if time_in_breach(limit, level, earlier) is some(so_far)
       and earlier.last() is some(previous)
+      and not is_gap(limit, previous.at, last.at)
       and not shows_recovery(limit, level, earlier, last) {
     if recovery_start(limit.side, level, earlier) is not none { return so_far }
     return so_far + last.at.micros() - previous.at.micros()
@@ -80,9 +81,31 @@ spec fn severity_of(limit: Limit, stretch: [Reading]) -> Severity? {
 spec fn total_excess(limit: Limit, readings: [Reading]) -> Int {
   if readings.size < 2 { return 0 }
   (held, last) = (readings[readings.size - 2], readings[readings.size - 1])
-  total_excess(limit, readings[..readings.size - 1])
+  so_far = total_excess(limit, readings[..readings.size - 1])
+  if is_gap(limit, held.at, last.at) { return so_far }
+  so_far
     + max(past(limit.side, held.value, limit.warning.trigger), 0)
       * (last.at.micros() - held.at.micros())
+}
+
+// The microseconds in all of the readings' gaps.
+spec fn time_in_gaps(limit: Limit, readings: [Reading]) -> Int {
+  if readings.size < 2 { return 0 }
+  (since, until) = (readings[readings.size - 2].at, readings[readings.size - 1].at)
+  so_far = time_in_gaps(limit, readings[..readings.size - 1])
+  if is_gap(limit, since, until) { so_far + until.micros() - since.micros() } else { so_far }
+}
+
+// The same, but only up to the start of a recovery that's under way.
+spec fn time_unobserved(limit: Limit, readings: [Reading]) -> Int {
+  last = readings.last() else return 0
+  earlier = readings[..readings.size - 1]
+  if recovery_start(limit.side, limit.warning, earlier) is not none
+      and not breaches(limit.side, limit.warning, last) {
+    return time_unobserved(limit, earlier)
+  }
+
+  time_in_gaps(limit, readings)
 }
 
 // Whether no reading is further out than this one, and it's the first to have its value.
@@ -100,16 +123,21 @@ spec fn describes(limit: Limit, episode: Episode, stretch: [Reading]) -> Bool {
     and is_peak(limit.side, episode.peak, stretch)
     and (episode.worst == :critical) == was_critical(limit, stretch)
     and episode.excess.units == total_excess(limit, stretch)
+    and episode.unobserved.micros() == time_unobserved(limit, stretch)
 }
 
-// The readings from the first breaching one since the last lasting recovery.
+// The readings from the first breaching one since the last lasting recovery, or the last gap that
+// began with no episode open.
 spec fn open_stretch(limit: Limit, readings: [Reading]) -> [Reading] {
   last = readings.last() else return []
   next_stretch(limit, open_stretch(limit, readings[..readings.size - 1]), last)
 }
 
 spec fn next_stretch(limit: Limit, stretch: [Reading], next: Reading) -> [Reading] {
-  if stretch.size > 0 and not shows_recovery(limit, limit.warning, stretch, next) {
+  is_forgotten = follows_gap(limit, stretch, next) and not is_episode(limit, stretch)
+  if stretch.size > 0
+      and not is_forgotten
+      and not shows_recovery(limit, limit.warning, stretch, next) {
     return stretch + [next]
   }
 
@@ -169,8 +197,9 @@ spec fn Candidate.sums_up(self, limit: Limit, stretch: [Reading]) -> Bool {
   stretch.first() is some(first)
     and breaches(limit.side, limit.warning, first)
     and @warning.start == first.at
-    and is_timed_by(limit, limit.warning, @warning, stretch)
-    and @warning.is_confirmed == has_lasted(limit, limit.warning, stretch)
+    and @warning.recovered_at == recovery_start(limit.side, limit.warning, stretch)
+    and (is_episode(limit, stretch) or is_timed_by(limit, limit.warning, @warning, stretch))
+    and (@worst == :critical or @warning.is_confirmed == has_lasted(limit, limit.warning, stretch))
     and (@worst == :critical) == was_critical(limit, stretch)
     and (@critical?.is_confirmed == true) == is_critical(limit, stretch)
     and (if limit.critical is some(level) {
@@ -182,4 +211,6 @@ spec fn Candidate.sums_up(self, limit: Limit, stretch: [Reading]) -> Bool {
     })
     and is_peak(limit.side, @peak, stretch)
     and @excess.units == total_excess(limit, stretch)
+    and @gap_time.micros() == time_in_gaps(limit, stretch)
+    and @unobserved.micros() == time_unobserved(limit, stretch)
 }

@@ -1,6 +1,6 @@
 import system { FakeLog, FakeStdout }
 
-test "the freezer's morning has two episodes" {
+test "the freezer's morning has two episodes, and a third in which the sensor dies" {
   var stdout = FakeStdout.new()
   code = with Console = edit stdout, Log = FakeLog.new() { main() }
   expect code == 0
@@ -11,12 +11,15 @@ test "the freezer's morning has two episodes" {
     "09:35 critical",
     "09:55 no longer critical",
     "10:10 over: 09:20 to 10:00, critical, peak -6.5, 212.5 degree-minutes",
+    "10:30 too warm since 10:15",
+    "10:50 no reading since 10:30",
+    "11:00 readings are back, after a gap from 10:30",
+    "11:25 no reading since 11:05",
+    "unfinished: 10:15 to now, warning, peak -14, 45.0 degree-minutes, 30 minutes unobserved",
   ]
 }
 
-fn reading(minute: Int, value: Value) -> Reading {
-  Reading { at: Moment.epoch() + minute * 1m, value }
-}
+fn reading(minute: Int, value: Value) -> Poll { Poll { at: Moment.epoch() + minute * 1m, value } }
 
 test "a late reading is logged, and the open episode still closes" {
   var stdout = FakeStdout.new(), log = FakeLog.new()

@@ -17,15 +17,20 @@ proof fn alarm_stays_on(
   spec stretch = open_stretch(limit, readings)
 
   claim has_lasted(limit, level, stretch)
+  claim recovery_start(limit.side, level, stretch)
+    == recovery_start(limit.side, level, readings[from..])
   claim if severity == :critical { is_critical(limit, stretch) }
 
   decreases readings.size
 
-  breach_is_counted(limit, severity, level, readings, from)
   if stop < readings.size {
     earlier = without_last(readings)
     lasting_recovery_grows(limit, level, readings[from..])
     alarm_stays_on(limit, severity, level, earlier, from, stop)
+    stretch_is_suffix(limit, earlier)
+    recoveries_nest(limit, severity, level, open_stretch(limit, earlier))
+  } else {
+    breach_is_counted(limit, severity, level, readings, from)
   }
 }
 

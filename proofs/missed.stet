@@ -24,7 +24,7 @@ proof fn recoveries_nest(limit: Limit, severity: Severity, level: Level, run: [R
   }
 }
 
-// Until a recovery lasts, the open stretch holds all of a breach, and counts all of its time.
+// Until a gap or a lasting recovery, the open stretch holds all of a breach, and counts its time.
 proof fn breach_is_counted(
   limit: Limit,
   severity: Severity,
@@ -35,6 +35,7 @@ proof fn breach_is_counted(
   require is_sound(limit), level_for(limit, severity) == level, in_time_order(readings)
   require 0 <= from < readings.size, breaches(limit.side, level, readings[from])
   require not has_lasting_recovery(limit, level, readings[from..])
+  require not has_gap(limit, readings[from..])
 
   spec stretch = open_stretch(limit, readings)
   spec run = readings[from..]

@@ -7,6 +7,7 @@ spec fn breach_position(limit: Limit, level: Level, run: [Reading]) -> Int {
   last = run.last() else return 0
   earlier = run[..run.size - 1]
   is_joined = time_in_breach(limit, level, earlier) is not none
+    and not follows_gap(limit, earlier, last)
     and not shows_recovery(limit, level, earlier, last)
   if is_joined { breach_position(limit, level, earlier) } else { earlier.size }
 }
@@ -20,6 +21,7 @@ proof fn counted_time_is_out(limit: Limit, level: Level, run: [Reading]) {
   spec from = breach_position(limit, level, run)
 
   claim 0 <= from < run.size and breaches(limit.side, level, run[from])
+  claim not has_gap(limit, run[from..])
   claim time_in_breach(limit, level, run) == time_out(limit.side, level, run[from..])
   claim recovery_start(limit.side, level, run[from..]) == recovery_start(limit.side, level, run)
   claim if has_lasting_recovery(limit, level, run[from..]) {
