@@ -69,6 +69,7 @@ pub unique type Monitor {
     @stretch().is_empty()
   }
   claim is_sound(@limit)
+  claim if @is_silent { @latest is not none and @limit.max_silence is not none }
   claim if @candidate is some(candidate) {
     @latest is some(latest) and candidate.is_consistent(latest.at)
   }
@@ -149,7 +150,9 @@ pub fn find_episodes(limit: Limit, readings: [Reading]) -> List<Episode>
 pub fn Monitor.new(limit: Limit) -> Monitor fails BadLimit {
   claim succeeds == is_sound(limit)
   claim if fails BadLimit(fault) { has_fault(limit, fault) }
-  claim if succeeds { result.limit == limit and result.readings.is_empty() }
+  claim if succeeds {
+    result.limit == limit and result.readings.is_empty() and not result.is_silent
+  }
 
   if limit.problem() is some(problem) { fail problem }
   Monitor { limit, latest: none, candidate: none }
@@ -164,6 +167,15 @@ pub fn Monitor.add(edit self, reading: Reading) -> List<Event> fails OutOfOrder 
     @readings == old @readings + [reading] and @limit == old @limit
   } else {
     identical(self, old self)
+  }
+
+  // A gap is reported once, ahead of any other event, and no silence outlasts an accepted reading.
+  spec ahead = silence_events(old @limit, old @latest, old @is_silent, reading)
+
+  claim if succeeds {
+    result.first_items(ahead.size) == ahead
+      and (every i in ahead.size..result.size { not is_about_silence(result[i]) })
+      and not @is_silent
   }
 
   // Each episode opens once and closes once.
@@ -264,6 +276,15 @@ pub fn Monitor.add(edit self, reading: Reading) -> List<Event> fails OutOfOrder 
 // Tells the monitor the time, and returns `:silent` if that shows a new silence. The time isn't
 // kept, so a stored reading from before it is still accepted.
 pub fn Monitor.tick(edit self, now: Moment) -> List<Event> {
+  claim if not old @is_silent and @readings.last() is some(last) and is_gap(@limit, last.at, now) {
+    result == [:silent(last)] and @silent_since() == last
+  } else {
+    result.is_empty() and identical(self, old self)
+  }
+
+  // Episodes, levels and gaps are all defined by the limit and the readings alone.
+  claim @limit == old @limit and @readings == old @readings
+
   latest = @latest else return []
   if @is_silent or not @limit.is_overdue(latest, now) { return [] }
   @is_silent = true
@@ -272,6 +293,9 @@ pub fn Monitor.tick(edit self, now: Moment) -> List<Event> {
 
 // Returns the reading that the monitor has been silent since, or none if it isn't silent.
 pub fn Monitor.silent_since(self) -> Reading? {
+  claim (result is not none) == @is_silent
+  claim if result is some(since) { since == @readings.last() }
+
   if @is_silent { @latest } else { none }
 }
 

@@ -17,7 +17,7 @@ spec fn recovers(side: Side, level: Level, reading: Reading) -> Bool {
 }
 
 // Whether more than the longest silence passes between two times.
-internal spec fn is_gap(limit: Limit, since: Moment, until: Moment) -> Bool {
+spec fn is_gap(limit: Limit, since: Moment, until: Moment) -> Bool {
   limit.max_silence is some(longest) and until.micros() - since.micros() > longest.micros()
 }
 
@@ -123,6 +123,28 @@ spec fn closed_by(events: [Event]) -> Episode? {
 }
 
 spec fn is_about_silence(event: Event) -> Bool { event is :silent(_) | :resumed(_) | :withdrawn }
+
+// The events about silence that an accepted reading calls for.
+spec fn silence_events(limit: Limit, latest: Reading?, is_silent: Bool, next: Reading) -> [Event] {
+  if latest is some(before) and is_gap(limit, before.at, next.at) {
+    gap = Gap { before, after: next }
+    return if is_silent { [:resumed(gap)] } else { [:silent(before), :resumed(gap)] }
+  }
+
+  if is_silent { [:withdrawn] } else { [] }
+}
+
+// Every gap of a series, in order.
+internal spec fn gaps_of(limit: Limit, readings: [Reading]) -> [Gap] {
+  if readings.size < 2 { return [] }
+  (before, after) = (readings[readings.size - 2], readings[readings.size - 1])
+  earlier = gaps_of(limit, readings[..readings.size - 1])
+  if is_gap(limit, before.at, after.at) { earlier + [Gap { before, after }] } else { earlier }
+}
+
+internal spec fn Monitor.has_accepted(self, limit: Limit, readings: [Reading]) -> Bool {
+  @limit == limit and @readings == readings
+}
 
 // The earliest that an episode which hasn't been closed yet could start.
 spec fn Monitor.earliest_start(self) -> Moment? { @candidate?.warning.start else @latest?.at }
