@@ -6,6 +6,7 @@ must only panic explicitly
 
 part limits, breaches, candidates, excess, gaps, rules, stretches, harms
 part proofs/series, proofs/splitting, proofs/runs, proofs/missed, proofs/warranted, proofs/alarms
+part proofs/unobserved
 
 pub data Reading { at: Moment, value: Value }
 
@@ -119,6 +120,13 @@ pub fn find_episodes(limit: Limit, readings: [Reading]) -> List<Episode>
     every episode in result { is_warranted(limit, episode, readings) }
   } by {
     episodes_are_warranted(limit, result, readings)
+  }
+
+  // Stock is never condemned for time that nobody observed, and none of that time is hidden.
+  claim if succeeds {
+    every episode in result { counts_only_observed(limit, episode, readings) }
+  } by {
+    episodes_are_observed(limit, result, readings)
   }
 
   var monitor = Monitor.new(limit), episodes = List<Episode>()

@@ -114,6 +114,27 @@ spec fn is_warranted(limit: Limit, episode: Episode, readings: [Reading]) -> Boo
   }
 }
 
+// The gap's length in microseconds, or zero unless it lies between the two times.
+spec fn length_within(gap: Gap, start: Moment, end: Moment?) -> Int {
+  if gap.before.at < start or (end is some(at) and gap.after.at > at) { return 0 }
+  gap.after.at.micros() - gap.before.at.micros()
+}
+
+spec fn gap_time_within(limit: Limit, readings: [Reading], start: Moment, end: Moment?) -> Int {
+  gaps_of(limit, readings).sum(gap => length_within(gap, start, end))
+}
+
+// Whether the episode's unobserved time is that of the series' gaps within it, and its excess is no
+// more than its peak could have built up in the rest of its time.
+spec fn counts_only_observed(limit: Limit, episode: Episode, readings: [Reading]) -> Bool {
+  last = readings.last() else return false
+  length = (episode.end else last.at).micros() - episode.start.micros()
+  unobserved = gap_time_within(limit, readings, episode.start, episode.end)
+  furthest = past(limit.side, episode.peak.value, limit.warning.trigger)
+  episode.unobserved.micros() == unobserved
+    and episode.excess.units <= furthest * (length - unobserved)
+}
+
 // The rest is about a live alarm, as of the last reading.
 
 // Whether there's been a lasting breach of one level, and no lasting recovery since it began.

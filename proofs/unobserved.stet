@@ -1,0 +1,161 @@
+// Why an episode owns up to all of its gaps, and has no excess from them.
+
+part of excursions
+
+proof fn gap_time_grows(limit: Limit, readings: [Reading], start: Moment, end: Moment?) {
+  require readings.size > 1
+
+  spec gap = Gap { before: readings[readings.size - 2], after: readings[readings.size - 1] }
+
+  claim gap_time_within(limit, readings, start, end)
+    == gap_time_within(limit, without_last(readings), start, end)
+      + if is_gap(limit, gap.before.at, gap.after.at) { length_within(gap, start, end) } else { 0 }
+}
+
+// No gap reaches past the last reading.
+proof fn gaps_are_past(limit: Limit, readings: [Reading], start: Moment, now: Moment) {
+  require is_sound(limit), in_time_order(readings), readings.last() is some(last) and last.at <= now
+
+  claim gap_time_within(limit, readings, now, none) == 0
+  claim gap_time_within(limit, readings, start, now)
+    == gap_time_within(limit, readings, start, none)
+
+  if readings.size > 1 {
+    gaps_are_past(limit, without_last(readings), start, now)
+    gap_time_grows(limit, readings, now, none)
+    gap_time_grows(limit, readings, start, now)
+    gap_time_grows(limit, readings, start, none)
+  }
+}
+
+proof fn gaps_are_counted(limit: Limit, readings: [Reading], from: Int) {
+  require is_sound(limit), in_time_order(readings), 0 <= from < readings.size
+
+  spec run = readings[from..]
+  spec start = readings[from].at
+  spec end = recovery_start(limit.side, limit.warning, run)
+
+  claim time_in_gaps(limit, run) == gap_time_within(limit, readings, start, none)
+  claim time_unobserved(limit, run) == gap_time_within(limit, readings, start, end)
+
+  decreases readings.size
+
+  gaps_are_past(limit, readings, start, readings[readings.size - 1].at)
+  if run.size > 1 {
+    gaps_are_counted(limit, without_last(readings), from)
+    recovery_is_past(limit.side, limit.warning, without_last(run))
+    gap_time_grows(limit, readings, start, none)
+    gap_time_grows(limit, readings, start, end)
+  }
+}
+
+proof fn product_grows(furthest: Int, distance: Int, so_far: Int, step: Int) {
+  require distance <= furthest, step >= 0
+
+  claim furthest * so_far + distance * step <= furthest * (so_far + step)
+}
+
+proof fn excess_is_bounded(limit: Limit, run: [Reading], furthest: Int) {
+  require is_sound(limit), in_time_order(run), run.size > 0, furthest >= 0
+  require every reading in run {
+    past(limit.side, reading.value, limit.warning.trigger) <= furthest
+  }
+
+  spec start = run[0].at.micros()
+  spec now = run[run.size - 1].at
+  spec end = recovery_start(limit.side, limit.warning, run) else now
+
+  claim total_excess(limit, run) <= furthest * (now.micros() - start - time_in_gaps(limit, run))
+  claim total_excess(limit, run) <= furthest * (end.micros() - start - time_unobserved(limit, run))
+
+  decreases run.size
+
+  if run.size > 1 {
+    excess_is_bounded(limit, without_last(run), furthest)
+    held = run[run.size - 2]
+    product_grows(
+      furthest,
+      max(past(limit.side, held.value, limit.warning.trigger), 0),
+      held.at.micros() - start - time_in_gaps(limit, without_last(run)),
+      now.micros() - held.at.micros(),
+    )
+  }
+}
+
+proof fn latest_episode_is_observed(
+  limit: Limit,
+  episode: Episode,
+  readings: [Reading],
+  from: Int,
+) {
+  require is_sound(limit), in_time_order(readings), 0 <= from < readings.size
+  require describes(limit, episode, readings[from..])
+
+  claim counts_only_observed(limit, episode, readings)
+
+  gaps_are_counted(limit, readings, from)
+  furthest = past(limit.side, episode.peak.value, limit.warning.trigger)
+  excess_is_bounded(limit, readings[from..], furthest)
+}
+
+proof fn ended_episode_stays_observed(limit: Limit, episode: Episode, readings: [Reading]) {
+  require is_sound(limit), readings.size > 1
+  require episode.end is some(end) and end <= readings[readings.size - 2].at
+  require counts_only_observed(limit, episode, without_last(readings))
+
+  claim counts_only_observed(limit, episode, readings)
+
+  gap_time_grows(limit, readings, episode.start, episode.end)
+}
+
+proof fn closed_episodes_are_observed(limit: Limit, episodes: [Episode], readings: [Reading]) {
+  require is_sound(limit), in_time_order(readings), are_closed_episodes(limit, episodes, readings)
+
+  claim every episode in episodes { counts_only_observed(limit, episode, readings) }
+
+  decreases readings.size
+
+  last = readings.last() else return
+  earlier = without_last(readings)
+  closed = closed_earlier(limit, episodes, readings)
+  closed_episodes_are_observed(limit, closed, earlier)
+  closed_episodes_are_past(limit, closed, earlier)
+  prove every episode in closed { counts_only_observed(limit, episode, readings) } by {
+    ended_episode_stays_observed(limit, episode, readings)
+  }
+
+  before = open_stretch(limit, earlier)
+  if closes_episode(limit, before, last) and episodes.last() is some(episode) {
+    stretch_is_suffix(limit, earlier)
+    from = earlier.size - before.size
+    if breaches(limit.side, limit.warning, last) {
+      latest_episode_is_observed(limit, episode, earlier, from)
+      recovery_is_past(limit.side, limit.warning, before)
+      ended_episode_stays_observed(limit, episode, readings)
+    } else {
+      latest_episode_is_observed(limit, episode, readings, from)
+    }
+  }
+}
+
+proof fn open_episode_is_observed(limit: Limit, episode: Episode, readings: [Reading]) {
+  spec stretch = open_stretch(limit, readings)
+
+  require is_sound(limit), in_time_order(readings), describes(limit, episode, stretch)
+
+  claim counts_only_observed(limit, episode, readings)
+
+  stretch_is_suffix(limit, readings)
+  latest_episode_is_observed(limit, episode, readings, readings.size - stretch.size)
+}
+
+proof fn episodes_are_observed(limit: Limit, episodes: [Episode], readings: [Reading]) {
+  require is_sound(limit), in_time_order(readings), are_all_episodes(limit, episodes, readings)
+
+  claim every episode in episodes { counts_only_observed(limit, episode, readings) }
+
+  closed_episodes_are_observed(limit, closed_only(limit, episodes, readings), readings)
+  if is_episode(limit, open_stretch(limit, readings)) and episodes.last() is some(episode) {
+    open_episode_is_observed(limit, episode, readings)
+  }
+}
