@@ -194,6 +194,8 @@ spec fn is_timed_by(limit: Limit, level: Level, breach: Breach?, stretch: [Readi
 }
 
 spec fn Candidate.sums_up(self, limit: Limit, stretch: [Reading]) -> Bool {
+  opaque  // This shortens the proof of `Monitor.add`.
+
   stretch.first() is some(first)
     and breaches(limit.side, limit.warning, first)
     and @warning.start == first.at
