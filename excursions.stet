@@ -111,8 +111,9 @@ pub fn find_episodes(limit: Limit, readings: [Reading]) -> List<Episode>
   claim if succeeds {
     every severity: Severity { misses_no_breach(limit, severity, result, readings) }
   } by {
+    // The same argument holds for each level.
     breaches_are_covered(limit, :warning, result, readings)
-    breaches_are_covered(limit, :critical, result, readings)
+    breaches_are_covered(limit, :critical, result, readings)  // It's nested in the warning.
   }
 
   // A breach that's too short is never reported, and never makes an episode critical.

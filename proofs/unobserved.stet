@@ -20,12 +20,7 @@ proof fn gaps_are_past(limit: Limit, readings: [Reading], start: Moment, now: Mo
   claim gap_time_within(limit, readings, start, now)
     == gap_time_within(limit, readings, start, none)
 
-  if readings.size > 1 {
-    gaps_are_past(limit, without_last(readings), start, now)
-    gap_time_grows(limit, readings, now, none)
-    gap_time_grows(limit, readings, start, now)
-    gap_time_grows(limit, readings, start, none)
-  }
+  if readings.size > 1 { gaps_are_past(limit, without_last(readings), start, now) }
 }
 
 proof fn gaps_are_counted(limit: Limit, readings: [Reading], from: Int) {
@@ -45,7 +40,6 @@ proof fn gaps_are_counted(limit: Limit, readings: [Reading], from: Int) {
     gaps_are_counted(limit, without_last(readings), from)
     recovery_is_past(limit.side, limit.warning, without_last(run))
     gap_time_grows(limit, readings, start, none)
-    gap_time_grows(limit, readings, start, end)
   }
 }
 
@@ -98,16 +92,6 @@ proof fn latest_episode_is_observed(
   excess_is_bounded(limit, readings[from..], furthest)
 }
 
-proof fn ended_episode_stays_observed(limit: Limit, episode: Episode, readings: [Reading]) {
-  require is_sound(limit), readings.size > 1
-  require episode.end is some(end) and end <= readings[readings.size - 2].at
-  require counts_only_observed(limit, episode, without_last(readings))
-
-  claim counts_only_observed(limit, episode, readings)
-
-  gap_time_grows(limit, readings, episode.start, episode.end)
-}
-
 proof fn closed_episodes_are_observed(limit: Limit, episodes: [Episode], readings: [Reading]) {
   require is_sound(limit), in_time_order(readings), are_closed_episodes(limit, episodes, readings)
 
@@ -120,9 +104,7 @@ proof fn closed_episodes_are_observed(limit: Limit, episodes: [Episode], reading
   closed = closed_earlier(limit, episodes, readings)
   closed_episodes_are_observed(limit, closed, earlier)
   closed_episodes_are_past(limit, closed, earlier)
-  prove every episode in closed { counts_only_observed(limit, episode, readings) } by {
-    ended_episode_stays_observed(limit, episode, readings)
-  }
+  prove every episode in closed { counts_only_observed(limit, episode, readings) }
 
   before = open_stretch(limit, earlier)
   if closes_episode(limit, before, last) and episodes.last() is some(episode) {
@@ -131,7 +113,6 @@ proof fn closed_episodes_are_observed(limit: Limit, episodes: [Episode], reading
     if breaches(limit.side, limit.warning, last) {
       latest_episode_is_observed(limit, episode, earlier, from)
       recovery_is_past(limit.side, limit.warning, before)
-      ended_episode_stays_observed(limit, episode, readings)
     } else {
       latest_episode_is_observed(limit, episode, readings, from)
     }
