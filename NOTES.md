@@ -4,12 +4,19 @@ is above -10 for 5 minutes, and recovers at -12. A recovery has to last 10 minut
 longest silence unless one is given.
 
 ## Open questions about the spec
-- **When a critical breach is timed afresh after a gap, can a wandering reading start the count?**
-  Here only a critical reading can, since the value may have recovered unseen. With a longest silence
-  of 30, (0, -16) (15, -16) (20, -8) (100, -11) (105, -8) is still a warning, and escalates at
-  (110, -8). If the wandering continued the breach from before the gap, it would escalate at 105.
+- **What becomes of an episode that's open when the limit is changed?** The ticket doesn't say. Here
+  the change closes it as it stands, as `finish` would, since a peak, a level and an excess mean
+  nothing across two limits. So after (0, -16) (10, -16), a change reports `:closed` with no end,
+  and the alarm is off until a breach of the new limit has lasted, even if the room is still warm.
+- **Should a breach carry on if the change leaves its level alone?** Here any difference is a new
+  limit, even in the longest silence alone. So (0, -16) (9, -16), such a change, and (10, -16)
+  (19, -16) is no episode.
+- **Is it a change to give a monitor the limit that it already has?** Here it does nothing, so
+  (0, -16), the same limit, and (10, -16) opens an episode from 0. Otherwise a caller that reloads
+  its settings on a timer would miss every breach, against rule 5.
 
 ## Rules that must always hold
+A breach, a recovery and an episode each belong to one limit, and to the readings given under it.
 1. Episodes for one limit never overlap.
 2. Each episode is opened once and closed exactly once, at the latest by `finish`.
 3. An episode is dated from its first breaching reading, and not from when it was confirmed.
@@ -24,6 +31,8 @@ longest silence unless one is given.
 10. Time that nobody observed never adds excess or confirms a breach.
 11. Telling a monitor the time, however often and whatever the time, never changes its episodes, its
     level or its gaps.
+12. No reading's value is judged by a limit that was given after it.
+13. A refused limit changes nothing.
 
 ## Other rules that a user would notice
 - Only a breaching reading confirms a breach, since one noisy reading mustn't be an episode. So
@@ -51,9 +60,20 @@ longest silence unless one is given.
   longest silence of zero or less is refused, and without one there are no gaps.
 - A gap forgets a breach that hasn't opened an episode, and has an unconfirmed critical breach timed
   afresh. An open episode keeps its level, and a recovery goes on being timed.
+- After a gap, only a critical reading starts the critical count, since the value may have recovered
+  unseen. With a longest silence of 30, (0, -16) (15, -16) (20, -8) (100, -11) (105, -8) is still a
+  warning, and escalates at (110, -8).
 - An episode's unobserved time is that of the gaps between its start and its end, or its latest
   reading while it has no end. So a gap in a recovery only counts once that turns out to be brief.
 - A monitor doesn't remember the times that it's told. After a stored reading it isn't silent,
   however old that reading is, until it's told the time again.
 - Finishing a silent monitor reports no gap, and adds no unobserved time, since a gap takes two
   readings.
+- A change of limit forgets a breach that hasn't opened an episode. The latest reading starts no
+  breach under the new limit, and the time from it to the next adds no excess under either.
+- An episode that a change closes runs no further than the latest reading, even if it has no end.
+  The next may start sooner than `min_recovery` after it.
+- A monitor keeps its latest reading through a change. An earlier one is still refused, and a
+  silence or a gap is timed from it, by the limit that's in force when the time or the reading comes.
+- A reported silence outlasts a change, and isn't reported again. The next accepted reading withdraws
+  it if the new limit sees no gap, as it never does without a longest silence.
