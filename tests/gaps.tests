@@ -1,20 +1,8 @@
 // Gaps in the readings, as a user sees them.
 import excursions {
-  BadLimit, Episode, Gap, Level, Limit, Monitor, OutOfOrder, Reading, Severity, Value,
-  find_episodes, find_gaps,
+  BadLimit, Gap, Limit, Monitor, OutOfOrder, Reading, Severity, Value, find_episodes, find_gaps,
 }
-
-const freezer = Limit {
-  side: :above,
-  warning: Level { trigger: -18, recovery: -20, min_duration: 15m },
-  critical: Level { trigger: -10, recovery: -12, min_duration: 5m },
-  min_recovery: 10m,
-  max_silence: 30m,
-}
-
-fn minute(n: Int) -> Moment { Moment.epoch() + n * 1m }
-
-fn reading(n: Int, value: Value) -> Reading { Reading { at: minute(n), value } }
+import ./helpers { feed, freezer, minute, reading, summary }
 
 fn series(pairs: [(Int, Value)]) -> List<Reading> { pairs.map(((n, value)) => reading(n, value)) }
 
@@ -48,21 +36,6 @@ test "gaps are refused for the same fault as episodes" {
   bad = Limit { ..freezer, max_silence: 0s }
   expect find_gaps(bad, unsorted) fails BadLimit.silence_not_positive
   expect find_episodes(bad, unsorted) fails BadLimit.silence_not_positive
-}
-
-fn clock(at: Moment) -> Text { "{at.seconds() / 60}" }
-
-fn point(it: Reading) -> Text {
-  "({clock(it.at)}, {it.value.text().without_trailing_zeros()})"
-}
-
-fn summary(episode: Episode) -> Text {
-  end = episode.end.map(clock) else ""
-  excess = episode.excess.to_float(1m)
-  text =
-    "{clock(episode.start)}..{end} {episode.worst}, peak {point(episode.peak)}, excess {excess}"
-  if episode.unobserved == 0s { return text }
-  "{text}, {episode.unobserved.float_seconds() / 60.0} unobserved"
 }
 
 fn episodes(pairs: [(Int, Value)], limit: Limit = freezer) -> List<Text> {
@@ -118,26 +91,6 @@ test "an episode's gaps add up, and the next episode has none of them" {
     "0..90 warning, peak (0, -16), excess 30, 75 unobserved",
     "130.. warning, peak (130, -16), excess 30",
   ]
-}
-
-// Gives the readings to a monitor, and tells what it reported at which minute.
-fn feed(edit monitor: Monitor, pairs: [(Int, Value)]) -> List<Text> {
-  var lines = List<Text>()
-  for (n, value) in pairs {
-    for event in monitor.add(reading(n, value)) {
-      lines.push(match event {
-        :opened(_) => "{n} opened"
-        :escalated(_) => "{n} escalated"
-        :eased(_) => "{n} eased"
-        :closed(episode) => "{n} closed {summary(episode)}"
-        :silent(latest) => "{n} silent {point(latest)}"
-        :resumed(Gap { before, after }) => "{n} resumed {point(before)} {point(after)}"
-        :withdrawn => "{n} withdrawn"
-      })
-    }
-  }
-
-  lines
 }
 
 test "a power cut is reported once, and the alarm stays critical through it" {

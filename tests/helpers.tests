@@ -1,0 +1,49 @@
+// Writes readings, episodes and events in minutes and degrees, as the tickets' cases do.
+import excursions { Episode, Gap, Level, Limit, Monitor, Reading, Value }
+
+pub const freezer = Limit {
+  side: :above,
+  warning: Level { trigger: -18, recovery: -20, min_duration: 15m },
+  critical: Level { trigger: -10, recovery: -12, min_duration: 5m },
+  min_recovery: 10m,
+  max_silence: 30m,
+}
+
+pub fn minute(n: Int) -> Moment { Moment.epoch() + n * 1m }
+
+pub fn reading(n: Int, value: Value) -> Reading { Reading { at: minute(n), value } }
+
+fn clock(at: Moment) -> Text { "{at.seconds() / 60}" }
+
+fn point(it: Reading) -> Text {
+  "({clock(it.at)}, {it.value.text().without_trailing_zeros()})"
+}
+
+pub fn summary(episode: Episode) -> Text {
+  end = episode.end.map(clock) else ""
+  excess = episode.excess.to_float(1m)
+  text =
+    "{clock(episode.start)}..{end} {episode.worst}, peak {point(episode.peak)}, excess {excess}"
+  if episode.unobserved == 0s { return text }
+  "{text}, {episode.unobserved.float_seconds() / 60.0} unobserved"
+}
+
+// Gives the readings to a monitor, and tells what it reported at which minute.
+pub fn feed(edit monitor: Monitor, pairs: [(Int, Value)]) -> List<Text> {
+  var lines = List<Text>()
+  for (n, value) in pairs {
+    for event in monitor.add(reading(n, value)) {
+      lines.push(match event {
+        :opened(_) => "{n} opened"
+        :escalated(_) => "{n} escalated"
+        :eased(_) => "{n} eased"
+        :closed(episode) => "{n} closed {summary(episode)}"
+        :silent(latest) => "{n} silent {point(latest)}"
+        :resumed(Gap { before, after }) => "{n} resumed {point(before)} {point(after)}"
+        :withdrawn => "{n} withdrawn"
+      })
+    }
+  }
+
+  lines
+}
