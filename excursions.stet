@@ -30,7 +30,7 @@ pub data Episode {
   unobserved: Duration = 0s,
 }
 
-// What a reading or the time changed. An episode is given as it stands after that reading.
+// What a reading, the time or a new limit changed. An episode is given as of the latest reading.
 // An episode has escalated when it becomes critical, even as it opens, and has eased when it goes
 // back to a warning. One that closes while it's critical doesn't ease first.
 pub type Event =
@@ -42,7 +42,8 @@ pub type Event =
   | silent(Reading)
   // A reading has ended the silence.
   | resumed(Gap)
-  // A reading that was sent late has shown that the silence was no gap after all.
+  // A reading has shown that the silence was no gap after all. Either it was sent late, or a new
+  // limit allows a silence that long.
   | withdrawn
 
 // A reading was dated before the one that came ahead of it.
@@ -52,15 +53,15 @@ pub OutOfOrder is Shown {
   fn text(self) -> Text { "a reading at {@at} came after one at {@previous}" }
 }
 
-// Follows one series of readings against one limit. It's unique, since a copy could close the same
-// episode a second time. Call `finish` before dropping one, or its open episode is never closed.
+// Follows one series of readings against one limit at a time. It's unique, since a copy could close
+// the same episode twice. Call `finish` before dropping one, or its open episode is never closed.
 pub unique type Monitor {
   limit: Limit,
   latest: Reading?,
   candidate: Candidate?,
   // Whether a silence has been reported since the latest reading.
   is_silent: Bool = false,
-  // Every reading that has been accepted, which only the proofs see. They take no memory.
+  // Every reading accepted since the limit was given. Only proofs see them, so they take no memory.
   readings: ProofOnly<List<Reading>> = proof_only([]),
 }
   claim in_time_order(@readings) and @readings.last() == @latest
@@ -298,6 +299,22 @@ pub fn Monitor.tick(edit self, now: Moment) -> List<Event> {
   if @is_silent or not @limit.is_overdue(latest, now) { return [] }
   @is_silent = true
   [:silent(latest)]
+}
+
+// Judges later readings by a new limit. An open episode belongs to the old one, so it's returned as
+// `:closed`, as it stands. The latest reading and any reported silence are kept. A bad limit is
+// refused as it is by `new`, and changes nothing, and nor does the limit that's already in force.
+pub fn Monitor.change_limit(edit self, limit: Limit) -> List<Event> fails BadLimit {
+  if limit.problem() is some(problem) { fail problem }
+
+  // Starting afresh here would hide every breach from a caller that keeps reloading its settings.
+  if limit == @limit { return [] }
+
+  open = @current()
+  @limit = limit
+  @candidate = none
+  @readings = proof_only([])
+  if open is some(episode) { [:closed(episode)] } else { [] }
 }
 
 // Returns the reading that the monitor has been silent since, or none if it isn't silent.

@@ -1,0 +1,160 @@
+// Giving a running monitor a new limit, as a user sees it.
+import excursions { BadLimit, Level, Limit, Monitor, OutOfOrder }
+import ./helpers { feed, freezer, minute, reading, summary }
+
+const ice_cream = Limit {
+  side: :above,
+  warning: Level { trigger: -24, recovery: -26, min_duration: 10m },
+  min_recovery: 5m,
+  max_silence: 20m,
+}
+
+const chiller = Limit {
+  side: :below,
+  warning: Level { trigger: 2, recovery: 3, min_duration: 10m },
+  min_recovery: 5m,
+}
+
+test "a tighter limit judges only the readings that come after it" {
+  var monitor = Monitor.new(freezer)
+  expect feed(edit monitor, [(0, -22), (10, -22)]) == []
+  expect monitor.change_limit(ice_cream) == []
+  expect feed(edit monitor, [(15, -22), (20, -22), (25, -22)]) == ["25 opened"]
+  expect monitor.current().map(summary) == "15.. warning, peak (15, -22), excess 20"
+  expect feed(edit monitor, [(30, -27), (35, -27)])
+    == ["35 closed 15..30 warning, peak (15, -22), excess 30"]
+}
+
+test "a looser limit allows warmer readings, further apart" {
+  var monitor = Monitor.new(ice_cream)
+  expect feed(edit monitor, [(0, -27)]) == []
+  expect monitor.change_limit(freezer) == []
+  expect feed(edit monitor, [(25, -22), (40, -22), (65, -22)]) == []
+}
+
+test "a sensor that died before the change is reported by the new longest silence" {
+  var monitor = Monitor.new(freezer)
+  expect feed(edit monitor, [(0, -27)]) == []
+  expect monitor.change_limit(ice_cream) == []
+  expect monitor.tick(minute(20)) == []
+  expect monitor.tick(minute(21)) == [:silent(reading(0, -27))]
+  expect feed(edit monitor, [(25, -27)]) == ["25 resumed (0, -27) (25, -27)"]
+}
+
+test "a gap across a change is reported by a monitor that's never told the time" {
+  var monitor = Monitor.new(freezer)
+  expect feed(edit monitor, [(0, -27)]) == []
+  expect monitor.change_limit(ice_cream) == []
+  expect feed(edit monitor, [(25, -27)]) == ["25 silent (0, -27)", "25 resumed (0, -27) (25, -27)"]
+}
+
+test "a reading from before the latest is still refused after a change" {
+  var monitor = Monitor.new(freezer)
+  expect feed(edit monitor, [(10, -27)]) == []
+  expect monitor.change_limit(ice_cream) == []
+  expect monitor.add(reading(9, -27)) fails OutOfOrder { at: minute(9), previous: minute(10) }
+  expect feed(edit monitor, [(10, -28)]) == []
+}
+
+test "a refused limit leaves the old one in force" {
+  var monitor = Monitor.new(freezer)
+  expect feed(edit monitor, [(0, -22)]) == []
+  expect monitor.change_limit(Limit { ..ice_cream, max_silence: 0s }) fails :silence_not_positive
+  expect feed(edit monitor, [(25, -22), (40, -22)]) == []
+  expect monitor.tick(minute(70)) == []
+  expect monitor.tick(minute(71)) == [:silent(reading(40, -22))]
+}
+
+test "a limit is refused as it is at the start, and the episode and the silence go on" {
+  (bad, reason) = each<(Limit, BadLimit)>(
+    (Limit { ..chiller, side: :above }, :recovery_beyond_trigger),
+    (Limit { ..freezer, critical: ice_cream.warning }, :critical_inside_warning),
+    (Limit { ..chiller, min_recovery: -1us }, :negative_duration),
+    (Limit { ..chiller, side: :above, max_silence: 0s }, :silence_not_positive),
+  )
+
+  var monitor = Monitor.new(freezer)
+  _ = feed(edit monitor, [(0, -8), (5, -8)])
+  _ = monitor.tick(minute(36))
+  expect Monitor.new(bad) fails reason
+  expect monitor.change_limit(bad) fails reason
+  expect monitor.severity() == :critical and monitor.silent_since() == reading(5, -8)
+  expect monitor.finish().map(summary) == "0.. critical, peak (0, -8), excess 50"
+}
+
+test "a limit can be changed twice in a row, and to the other side" {
+  var monitor = Monitor.new(freezer)
+  expect feed(edit monitor, [(0, -16), (15, -16), (20, -22), (30, -22)])
+    == ["15 opened", "30 closed 0..20 warning, peak (0, -16), excess 40"]
+  expect monitor.change_limit(ice_cream) == []
+  expect monitor.change_limit(chiller) == []
+  expect feed(edit monitor, [(600, 1), (610, 0)]) == ["610 opened"]
+  expect monitor.current().map(summary) == "600.. warning, peak (610, 0), excess 10"
+}
+
+test "a limit can be changed before the first reading" {
+  var monitor = Monitor.new(freezer)
+  expect monitor.change_limit(ice_cream) == []
+  expect monitor.tick(minute(500)) == []
+  expect feed(edit monitor, [(0, -22), (10, -22)]) == ["10 opened"]
+  expect monitor.current().map(summary) == "0.. warning, peak (0, -22), excess 20"
+}
+
+// Changes the limit, and tells of the one episode that this has to close.
+fn close_by_change(edit monitor: Monitor, limit: Limit) -> Text {
+  [:closed(episode)] = monitor.change_limit(limit) else panic("it didn't close just one episode")
+  summary(episode)
+}
+
+test "a change closes the open episode once, and the next has nothing of it" {
+  var monitor = Monitor.new(freezer)
+  expect feed(edit monitor, [(0, -8), (5, -8)]) == ["5 opened", "5 escalated"]
+  expect close_by_change(edit monitor, chiller) == "0.. critical, peak (0, -8), excess 50"
+  expect monitor.current() is none and monitor.severity() is none
+  expect monitor.change_limit(ice_cream) == []
+  expect feed(edit monitor, [(10, -22), (20, -22)]) == ["20 opened"]
+  expect monitor.finish().map(summary) == "10.. warning, peak (10, -22), excess 20"
+}
+
+test "an episode that a change closes in a recovery keeps its end" {
+  var monitor = Monitor.new(freezer)
+  expect feed(edit monitor, [(0, -16), (15, -16), (20, -22)]) == ["15 opened"]
+  expect close_by_change(edit monitor, ice_cream) == "0..20 warning, peak (0, -16), excess 40"
+  expect monitor.finish() is none
+}
+
+test "any change forgets a breach that hasn't opened an episode" {
+  var monitor = Monitor.new(freezer)
+  expect feed(edit monitor, [(0, -15), (14, -15)]) == []
+  expect monitor.change_limit(each(ice_cream, Limit { ..freezer, max_silence: 20m })) == []
+  expect feed(edit monitor, [(15, -16), (24, -16), (30, -16)]) == ["30 opened"]
+  expect monitor.current()?.start == minute(15) and monitor.current()?.peak == reading(15, -16)
+}
+
+test "giving the same limit again neither hides a breach nor splits an episode" {
+  var monitor = Monitor.new(freezer), lines = List<Text>()
+  for n in 0..=30 by 5 {
+    lines += feed(edit monitor, [(n, -16)])
+    expect monitor.change_limit(freezer) == []
+  }
+
+  expect lines == ["15 opened"]
+  expect monitor.finish().map(summary) == "0.. warning, peak (0, -16), excess 60"
+}
+
+test "a reported silence outlasts a change, and the new limit says whether it was a gap" {
+  (limit, ending) = each(
+    (ice_cream, "50 resumed (0, -27) (50, -27)"),
+    (Limit { ..freezer, max_silence: 50m }, "50 withdrawn"),
+    (chiller, "50 withdrawn"),
+  )
+
+  var monitor = Monitor.new(freezer)
+  expect feed(edit monitor, [(0, -27)]) == []
+  expect monitor.tick(minute(31)) == [:silent(reading(0, -27))]
+  expect monitor.change_limit(limit) == []
+  expect monitor.tick(minute(60)) == []
+  expect monitor.silent_since() == reading(0, -27)
+  expect feed(edit monitor, [(50, -27)]) == [ending]
+  expect monitor.silent_since() is none
+}
