@@ -1,8 +1,8 @@
 // Compares the package with a slow model, which looks at a whole series at once and calls none of
 // the package's code.
 import excursions {
-  Episode, Event, Excess, Gap, Level, Limit, Monitor, Reading, Severity, Side, Value, find_episodes,
-  find_gaps,
+  Episode, Event, Excess, Gap, Level, Limit, Monitor, OutOfOrder, Reading, Severity, Side, Value,
+  find_episodes, find_gaps,
 }
 
 // How far a value is on the bad side of a mark, in millionths.
@@ -162,63 +162,101 @@ fn model_silence_events(limit: Limit, readings: [Reading], was_silent: Bool) -> 
   if was_silent { [:withdrawn] } else { [] }
 }
 
-// Tells a monitor each time, and expects a report at the first that's too long after its latest
-// reading. Returns whether there was one.
-fn expect_silence(edit monitor: Monitor, limit: Limit, latest: Reading?, times: [Moment]) -> Bool {
-  var since: Reading? = none
-  for now in times {
-    if since is none
-        and latest is some(last)
-        and has_gap_after(limit, [last, Reading { ..last, at: now }], 0) {
-      expect monitor.tick(now) == [:silent(last)]
-      since = last
-    } else {
-      expect monitor.tick(now) == []
-    }
-
-    expect monitor.silent_since() == since
-  }
-
-  since is not none
+// Follows a monitor's events as a user would, and expects them to agree with the model at each
+// call.
+type Follower {
+  monitor: Monitor,
+  limit: Limit,
+  readings: List<Reading> = [],
+  // How many of those came before the limit was given.
+  earlier: Size = 0,
+  // The episodes that have been closed since then.
+  closed: List<Episode> = [],
+  severity: Severity? = none,
+  silent_since: Reading? = none,
 }
 
-// Follows the events as a user would, and expects them to agree with the model at every reading.
-// `ticks` has the times that the monitor is told before each of the first few.
-fn expect_agreement(limit: Limit, readings: [Reading], ticks: [List<Moment>] = []) {
-  var monitor = Monitor.new(limit), closed = List<Episode>(), severity: Severity? = none
-  for i, reading in readings {
-    so_far = readings[..i + 1]
-    was_silent =
-      i < ticks.size and expect_silence(edit monitor, limit, readings.get(i - 1), ticks[i])
-    events = monitor.add(reading)
-    ahead = model_silence_events(limit, so_far, was_silent)
-    expect events.first_items(ahead.size) == ahead and monitor.silent_since() is none
-    for event in events[ahead.size..] {
-      match event {
-        :opened(episode) => {
-          expect severity is none and monitor.current() == episode
-          severity = :warning
-        }
-        :escalated(episode) => {
-          expect severity == :warning and monitor.current() == episode
-          severity = :critical
-        }
-        :eased(episode) => {
-          expect severity == :critical and monitor.current() == episode
-          severity = :warning
-        }
-        :closed(episode) => {
-          expect severity is not none
-          severity = none
-          closed.push(episode)
-        }
-        :silent(_) | :resumed(_) | :withdrawn => panic("the model has no such event")
+fn Follower.new(limit: Limit) -> Follower { Follower { monitor: Monitor.new(limit), limit } }
+
+// Expects a report at the first time that's too long after the latest reading.
+fn Follower.tick(edit self, now: Moment) {
+  if @silent_since is none
+      and @readings.last() is some(last)
+      and has_gap_after(@limit, [last, Reading { ..last, at: now }], 0) {
+    expect @monitor.tick(now) == [:silent(last)]
+    @silent_since = last
+  } else {
+    expect @monitor.tick(now) == []
+  }
+
+  expect @monitor.silent_since() == @silent_since
+}
+
+fn Follower.add(edit self, reading: Reading) {
+  @readings.push(reading)
+  events = @monitor.add(reading)
+  ahead = model_silence_events(@limit, @readings, @silent_since.take() is not none)
+  expect events.first_items(ahead.size) == ahead
+  for event in events[ahead.size..] {
+    match event {
+      :opened(episode) => {
+        expect @severity is none and @monitor.current() == episode
+        @severity = :warning
       }
+      :escalated(episode) => {
+        expect @severity == :warning and @monitor.current() == episode
+        @severity = :critical
+      }
+      :eased(episode) => {
+        expect @severity == :critical and @monitor.current() == episode
+        @severity = :warning
+      }
+      :closed(episode) => {
+        expect @severity is not none
+        @severity = none
+        @closed.push(episode)
+      }
+      :silent(_) | :resumed(_) | :withdrawn => panic("the model has no such event")
+    }
+  }
+
+  @expect_state()
+}
+
+// Expects the old limit's episodes to end up as those of a series that stopped here.
+fn Follower.change_limit(edit self, limit: Limit) {
+  events = @monitor.change_limit(limit)
+  if limit == @limit {
+    expect events == []
+  } else {
+    unclosed = model_episodes(@limit, @readings[@earlier..])[@closed.size..]
+    expect events == unclosed.map(episode => Event.closed(episode))
+    @limit = limit
+    @earlier = @readings.size
+    @closed = []
+    @severity = none
+  }
+
+  @expect_state()
+}
+
+fn Follower.expect_state(self) {
+  judged = @readings[@earlier..]
+  expect @severity == model_severity(@limit, judged) and @severity == @monitor.severity()
+  open: List<Episode> = if @monitor.current() is some(episode) { [episode] } else { [] }
+  expect @closed + open == model_episodes(@limit, judged)
+  expect @monitor.silent_since() == @silent_since
+}
+
+// `ticks` has the times that the monitor is told before each of the first few readings.
+fn expect_agreement(limit: Limit, readings: [Reading], ticks: [List<Moment>] = []) {
+  var follower = Follower.new(limit)
+  for i, reading in readings {
+    if ticks.get(i) is some(times) {
+      for now in times { follower.tick(now) }
     }
 
-    expect severity == model_severity(limit, so_far) and severity == monitor.severity()
-    open: List<Episode> = if monitor.current() is some(episode) { [episode] } else { [] }
-    expect closed + open == model_episodes(limit, so_far)
+    follower.add(reading)
   }
 
   expect find_episodes(limit, readings) == model_episodes(limit, readings)
@@ -288,6 +326,38 @@ test "it agrees with the model whatever times it's told" (
   silences: List<Duration?> = [none, 1s, 2s]
   for max_silence in silences {
     expect_agreement(Limit { ..setup.limit(), max_silence }, readings, ticks)
+  }
+}
+
+type Step = add(Small, Height) | tick(Offset) | late_reading | bad_limit | same_limit
+
+test "it agrees with the model however its limit is changed" (
+  first: Setup,
+  phases: List<(Setup, Small, List<Step>)>,
+) {
+  var follower = Follower.new(first.limit()), at = Moment.epoch()
+  for (setup, silence, steps) in phases {
+    limit = Limit { ..setup.limit(), max_silence: if silence > 0 { silence * 1s } else { none } }
+    follower.change_limit(limit)
+    for step in steps {
+      match step {
+        :add(wait, height) => {
+          at += wait * 1s
+          follower.add(Reading { at, value: value_at(limit.side, height) })
+        }
+        :tick(offset) => follower.tick(at + offset * 1s)
+        :late_reading => if not follower.readings.is_empty() {
+          expect follower.monitor.add(Reading { at: at - 1us, value: 0 }) fails OutOfOrder { .. }
+        }
+        :bad_limit => {
+          bad = Limit { ..first.limit(), max_silence: 0s }
+          expect follower.monitor.change_limit(bad) fails :silence_not_positive
+        }
+        :same_limit => follower.change_limit(limit)
+      }
+    }
+
+    follower.expect_state()
   }
 }
 
