@@ -64,14 +64,14 @@ pub unique type Monitor {
   // Every reading accepted since the limit was given. Only proofs see them, so they take no memory.
   readings: ProofOnly<List<Reading>> = proof_only([]),
 }
-  claim in_time_order(@readings) and @readings.last() == @latest
+  claim in_time_order(@readings) and (@readings.is_empty() or @readings.last() == @latest)
   claim if @candidate is some(candidate) {
     candidate.sums_up(@limit, @stretch()) and @stretch().last() == @latest
   } else {
     @stretch().is_empty()
   }
   claim is_sound(@limit)
-  claim if @is_silent { @latest is not none and @limit.max_silence is not none }
+  claim if @is_silent { @latest is not none }
   claim if @candidate is some(candidate) {
     @latest is some(latest) and candidate.is_consistent(latest.at)
   }
@@ -133,7 +133,7 @@ pub fn find_episodes(limit: Limit, readings: [Reading]) -> List<Episode>
 
   var monitor = Monitor.new(limit), episodes = List<Episode>()
   for i, reading in readings {
-    invariant monitor.limit == limit and monitor.readings == readings[..i]
+    invariant monitor.has_accepted(limit, readings[..i], readings[..i].last())
     invariant are_apart(episodes, limit.min_recovery)
       and are_closed_episodes(limit, episodes, readings[..i])
     invariant every episode in episodes {
@@ -161,7 +161,7 @@ pub fn Monitor.new(limit: Limit) -> Monitor fails BadLimit {
   claim succeeds == is_sound(limit)
   claim if fails BadLimit(fault) { has_fault(limit, fault) }
   claim if succeeds {
-    result.limit == limit and result.readings.is_empty() and not result.is_silent
+    result.has_accepted(limit, [], none) and not result.is_silent
   }
 
   if limit.problem() is some(problem) { fail problem }
@@ -286,14 +286,14 @@ pub fn Monitor.add(edit self, reading: Reading) -> List<Event> fails OutOfOrder 
 // Tells the monitor the time, and returns `:silent` if that shows a new silence. The time isn't
 // kept, so a stored reading from before it is still accepted.
 pub fn Monitor.tick(edit self, now: Moment) -> List<Event> {
-  claim if not old @is_silent and @readings.last() is some(last) and is_gap(@limit, last.at, now) {
+  claim if not old @is_silent and @latest is some(last) and is_gap(@limit, last.at, now) {
     result == [:silent(last)] and @silent_since() == last
   } else {
     result.is_empty() and identical(self, old self)
   }
 
   // Episodes, levels and gaps are all defined by the limit and the readings alone.
-  claim @limit == old @limit and @readings == old @readings
+  claim @limit == old @limit and @readings == old @readings and @latest == old @latest
 
   latest = @latest else return []
   if @is_silent or not @limit.is_overdue(latest, now) { return [] }
@@ -305,6 +305,25 @@ pub fn Monitor.tick(edit self, now: Moment) -> List<Event> {
 // `:closed`, as it stands. The latest reading and any reported silence are kept. A bad limit is
 // refused as it is by `new`, and changes nothing, and nor does the limit that's already in force.
 pub fn Monitor.change_limit(edit self, limit: Limit) -> List<Event> fails BadLimit {
+  claim succeeds == is_sound(limit)
+  claim if fails BadLimit(fault) { has_fault(limit, fault) }
+  claim if fails or limit == old @limit {
+    identical(self, old self)
+  } else {
+    @has_accepted(limit, [], old @latest) and @is_silent == old @is_silent
+  }
+
+  claim if succeeds {
+    if limit != old @limit and (old self).current() is some(episode) {
+      result == [:closed(episode)]
+    } else {
+      result.is_empty()
+    }
+  }
+
+  // An alarm that only hears the events is never left on, or at the wrong level.
+  claim if succeeds { moves_alarm((old self).severity(), result, @severity()) }
+
   if limit.problem() is some(problem) { fail problem }
 
   // Starting afresh here would hide every breach from a caller that keeps reloading its settings.
@@ -320,7 +339,7 @@ pub fn Monitor.change_limit(edit self, limit: Limit) -> List<Event> fails BadLim
 // Returns the reading that the monitor has been silent since, or none if it isn't silent.
 pub fn Monitor.silent_since(self) -> Reading? {
   claim (result is not none) == @is_silent
-  claim if result is some(since) { since == @readings.last() }
+  claim if result is some(since) { since == @latest }
 
   if @is_silent { @latest } else { none }
 }

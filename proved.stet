@@ -48,7 +48,8 @@ pub fn each_gap_is_reported_once(limit: Limit, calls: [Call]) -> Bool {
 
   var monitor = Monitor.new(limit), accepted = List<Reading>(), reported = List<Gap>()
   for call in calls {
-    invariant monitor.has_accepted(limit, accepted) and reported == gaps_of(limit, accepted)
+    invariant monitor.has_accepted(limit, accepted, accepted.last())
+      and reported == gaps_of(limit, accepted)
 
     match call {
       :tick(now) => reported += gaps_in(monitor.tick(now))
@@ -74,7 +75,8 @@ pub fn the_time_changes_no_episode(limit: Limit, calls: [Call]) -> Bool {
   var told = Monitor.new(limit), untold = Monitor.new(limit)
   spec var accepted: [Reading] = []
   for call in calls {
-    invariant told.has_accepted(limit, accepted) and untold.has_accepted(limit, accepted)
+    invariant told.has_accepted(limit, accepted, accepted.last())
+      and untold.has_accepted(limit, accepted, accepted.last())
 
     match call {
       :tick(now) => if closing(told.tick(now)) is not none { return false }

@@ -142,8 +142,15 @@ internal spec fn gaps_of(limit: Limit, readings: [Reading]) -> [Gap] {
   if is_gap(limit, before.at, after.at) { earlier + [Gap { before, after }] } else { earlier }
 }
 
-internal spec fn Monitor.has_accepted(self, limit: Limit, readings: [Reading]) -> Bool {
-  @limit == limit and @readings == readings
+// Whether these are the monitor's limit, the readings that it has accepted under that limit, and
+// its latest reading under any.
+internal spec fn Monitor.has_accepted(
+  self,
+  limit: Limit,
+  readings: [Reading],
+  latest: Reading?,
+) -> Bool {
+  @limit == limit and @readings == readings and @latest == latest
 }
 
 // The earliest that an episode which hasn't been closed yet could start.
