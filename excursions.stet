@@ -321,6 +321,17 @@ pub fn Monitor.change_limit(edit self, limit: Limit) -> List<Event> fails BadLim
     }
   }
 
+  // No later episode can start before the end of the one that's closed, or its latest reading.
+  claim if succeeds and closed_by(result) is some(episode) {
+    old @latest is some(latest)
+      and episode.start <= (episode.end else latest.at) <= latest.at
+      and @earliest_start() == latest.at
+  }
+
+  claim if (old self).earliest_start() is some(before) {
+    @earliest_start() is some(at) and at >= before
+  }
+
   // An alarm that only hears the events is never left on, or at the wrong level.
   claim if succeeds { moves_alarm((old self).severity(), result, @severity()) }
 

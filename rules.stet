@@ -55,7 +55,7 @@ spec fn has_fault(limit: Limit, fault: BadLimit) -> Bool {
   }
 }
 
-spec fn in_time_order(readings: [Reading]) -> Bool {
+internal spec fn in_time_order(readings: [Reading]) -> Bool {
   every i in 1..readings.size { readings[i - 1].at <= readings[i].at }
 }
 
@@ -144,13 +144,17 @@ internal spec fn gaps_of(limit: Limit, readings: [Reading]) -> [Gap] {
 
 // Whether these are the monitor's limit, the readings that it has accepted under that limit, and
 // its latest reading under any.
-internal spec fn Monitor.has_accepted(
-  self,
-  limit: Limit,
-  readings: [Reading],
-  latest: Reading?,
-) -> Bool {
+spec fn Monitor.has_accepted(self, limit: Limit, readings: [Reading], latest: Reading?) -> Bool {
   @limit == limit and @readings == readings and @latest == latest
+}
+
+internal spec fn Monitor.has_limit(self, limit: Limit) -> Bool { @limit == limit }
+
+internal spec fn Monitor.latest_reading(self) -> Reading? { @latest }
+
+// Whether two monitors have the same limit, and have accepted the same readings under it.
+internal spec fn Monitor.judges_like(self, other: Monitor) -> Bool {
+  @limit == other.limit and @readings == other.readings
 }
 
 // The earliest that an episode which hasn't been closed yet could start.
