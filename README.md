@@ -44,15 +44,16 @@ and memory. For a range with two sides, such as 2 to 8 °C, use one limit `:abov
 | `Monitor.new(limit)` | Starts a series. |
 | `monitor.add(reading)` | Returns what changed: first `:silent`, `:resumed` or `:withdrawn`, and then `:opened`, `:escalated`, `:eased` or `:closed`, each with its episode. |
 | `monitor.tick(now)` | Tells it the time, and returns `:silent` if that shows a new silence. |
+| `monitor.change_limit(limit)` | Judges later readings by a new limit, and returns `:closed` if an episode was open. |
 | `monitor.silent_since()` | Returns the reading that it has been silent since, or none if it isn't silent. |
 | `monitor.current()` | Returns the open episode so far, if there is one. |
 | `monitor.severity()` | Returns the level that it's at now. |
 | `monitor.finish()` | Ends the series, and closes and returns the episode that's still open, if any. |
 
 A limit fails with `BadLimit` if its levels aren't nested, a duration is negative, or `max_silence`
-is zero or less. A reading that goes back in time fails with `OutOfOrder`, and changes nothing, so
-catch that and carry on. Call `finish` before you drop or replace a monitor, or its open episode is
-never closed.
+is zero or less. A reading that goes back in time fails with `OutOfOrder`. Neither changes anything,
+so catch them and carry on. Call `finish` before you drop or replace a monitor, or its open episode
+is never closed.
 
 A `Value` is an exact decimal with six places, up to about ±9 trillion. Make one with
 `Value.read(text)` or `Value.from_float(x, :half_even)`, which return none for what doesn't fit, such
@@ -72,7 +73,7 @@ as NaN. `from_float` rounds to six places, but `read` returns none if it would h
 - The **peak** is the reading furthest beyond the limit, or the first of several. The **excess** is
   the distance beyond the warning trigger multiplied by time, with each reading held until the next.
 
-Only readings move an episode on. If your sensor reports only changes, repeat its last value on a timer.
+Time alone never moves an episode on. If your sensor reports only changes, repeat its last value on a timer.
 If its clock can jump ahead, check each time first, since every earlier one is refused after that.
 
 ## Gaps
@@ -93,13 +94,62 @@ A monitor has no clock, so call `tick` on a timer to hear of a dead sensor. No t
 |-|-|
 | `:silent(reading)` | The time is more than `max_silence` after this reading, the latest. It comes once, from `tick`, or else from the `add` that ends the gap. |
 | `:resumed(gap)` | The next accepted reading has come, and there was a gap. |
-| `:withdrawn` | It shows that there was none. That happens when a logger sends stored readings late, since one is accepted even if it's dated before a time that the monitor was told. |
+| `:withdrawn` | It shows that there was none. That happens when a logger sends stored readings late, since one is accepted even if it's dated before a time that the monitor was told. It also happens when a new limit allows a silence that long. |
 
 **A sensor that has never reported isn't noticed.** A silence is timed from the latest reading, so
 check for yourself that the first one arrives.
 
+## Changing a limit
+A running monitor can be given a new limit at any time, and any part of it may differ.
+
+```stet
+import local/excursions { Level, Limit, Monitor, Reading }
+
+const freezer = Limit { side: :above, warning: Level { trigger: -18, recovery: -20 } }
+const ice_cream = Limit {
+  side: :above,
+  warning: Level { trigger: -24, recovery: -26, min_duration: 10m },
+  max_silence: 20m,
+}
+
+fn main() {
+  var monitor = Monitor.new(freezer)
+  var events = monitor.add(Reading { at: Moment.epoch(), value: -16 })
+  events += monitor.change_limit(ice_cream)  // Handle its events as you do a reading's.
+  events += monitor.tick(Moment.epoch() + 21m)
+
+  for event in events {
+    match event {
+      :opened(episode) => Console.print("too warm since {episode.start}")
+      :closed(episode) => Console.print("closed, with a peak of {episode.peak.value}")
+      :silent(latest) => Console.print("no reading since {latest.at}")
+      :escalated(_) | :eased(_) | :resumed(_) | :withdrawn => {}
+    }
+  }
+
+  if monitor.finish() is some(episode) { Console.print("still open since {episode.start}") }
+}
+```
+```text
+too warm since 1970-01-01T00:00:00.000Z
+closed, with a peak of -16.000000
+no reading since 1970-01-01T00:00:00.000Z
+```
+
+- Only later readings are judged by the new limit. The latest one starts no breach of it, and a
+  breach that hadn't opened an episode is forgotten.
+- **The change closes an open episode** as it stands, as `finish` would. So `:closed` needn't mean
+  that the value has recovered, and the episode has no end if it hadn't. The alarm is then off until
+  a breach of the new limit has lasted.
+- The monitor keeps its latest reading. An earlier one is still refused, and a silence or a gap is
+  timed from it, by the new `max_silence`.
+- A silence that had been reported isn't reported again. The next accepted reading resumes it, or
+  withdraws it if the new limit sees no gap.
+- A bad limit is refused as it is by `Monitor.new`, and the old one stays in force. Giving the limit
+  that's already in force does nothing, so it's safe to reload your settings on a timer.
+
 ## What's proved
-For every limit and series:
+For every series under any one limit:
 - Episodes never overlap, and are at least `min_recovery` apart.
 - If you call `finish`, each episode is opened once and closed exactly once (proved.stet).
 - A wandering reading never opens or closes an episode, though its time counts toward doing so.
@@ -132,17 +182,32 @@ reading to another, with no gap and only brief recoveries between, and is in bre
   until a recovery from that level has lasted. It's never at a level without a lasting breach, and
   it has left a level once a recovered reading shows that a recovery from it has lasted.
 
+And however often a monitor's limit is changed:
+- What's said above of episodes and levels holds for each limit and the readings given under it.
+- No reading's value is judged by a later limit. After a change, the episodes and the level are
+  those of a new monitor that's given only the readings accepted since (proved.stet).
+- Only a bad limit is refused. It changes nothing, and nor does the limit that's already in force.
+- A change reports nothing but the close of the open episode. No later episode starts before that
+  one's end, or its latest reading if it has no end.
+- If you call `finish`, each episode is closed exactly once, and telling the time changes no
+  episode, level or gap (proved.stet).
+- The latest reading and a reported silence are kept. Each gap is reported once, by the limit that's
+  in force at the reading that ends it (proved.stet).
+
 **Where the proofs stop.** NOTES.md has the rules behind these.
 - A breach is measured to its last breaching reading. One that only reaches `min_duration` in the
   silence or the wandering after that isn't reported, or if it's critical, doesn't raise the level.
+- A breach belongs to one limit. One that only lasts `min_duration` across a change isn't reported,
+  and the episodes on either side of a change may be less than `min_recovery` apart.
 - An alarm needn't stand down until a recovered reading shows that the recovery has lasted. So
   wandering can keep it on, and lone critical spikes can keep it critical.
 - The compiler refuses to copy a `Monitor` or finish it twice, but doesn't make you finish it.
 
-**Only tested:** the words of a refusal, that `find_gaps` and `find_episodes` name the same fault if
-there are several, the conversion by `to_float`, and the example above, which a script runs from a
-new project. The tests also compare the package with a slow model at every reading, and run a year
-of one-second readings, with and without outages. That a monitor takes constant memory, and constant
-time for each call, was only measured by hand, up to 150 million readings and 300 million ticks.
+**Only tested:** the words of a refusal, that the calls all name the same fault if there are several,
+the conversion by `to_float`, and the examples above, which a script runs from a new project. The
+tests also compare the package with a slow model at every call, and run a year of one-second
+readings: plain, with outages, and with changes of limit. That a monitor takes constant memory, and
+constant time for each call, was only measured by hand, up to 150 million readings, as many changes
+and 300 million ticks.
 
 **Checked at run time:** `to_float` panics if its unit isn't positive.

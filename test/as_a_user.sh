@@ -6,21 +6,24 @@ package=$PWD
 project=$(mktemp -d)
 trap 'rm -rf "$project"' EXIT
 
-# Prints what's in README.md's code blocks of one language.
+# Prints one of README.md's code blocks, given its language and its number among those.
 readme_block() {
-  awk -v fence="\`\`\`$1" '/^```/ { inside = ($0 == fence); next } inside' "$package/README.md"
+  awk -v fence="\`\`\`$1" -v wanted="$2" \
+    '/^```/ { inside = ($0 == fence && ++seen == wanted); next } inside' "$package/README.md"
 }
 
 cd "$project"
 stet new . tool empty
 stet add "$package" local/excursions
 
-echo "README.md's example prints what's shown below it"
-readme_block stet > src/main.stet
-readme_block text > expected.txt
-test -s expected.txt
-stet run src/main.stet > printed.txt
-diff expected.txt printed.txt
+for example in 1 2; do
+  echo "README.md's example $example prints what's shown below it"
+  readme_block stet "$example" > src/main.stet
+  readme_block text "$example" > expected.txt
+  test -s expected.txt
+  stet run src/main.stet > printed.txt
+  diff expected.txt printed.txt
+done
 
 # The proof that an episode closes once is about one monitor, so it relies on there being no copies.
 echo "a monitor can't be finished twice"
