@@ -166,39 +166,47 @@ For every series under any one limit:
 - Only bad limits and readings that go back in time are refused, and the refusal names a real fault.
 - No sum overflows.
 
-That definition goes a reading at a time, as the code does, so the two could share a mistake. These
-are stated without it (harms.stet and rules.stet). A *lasting breach* runs from one breaching
-reading to another, with no gap and only brief recoveries between, and is in breach for
-`min_duration` in all.
+The definition of an episode goes a reading at a time, as the code does, so the two could share a
+mistake. These are stated without it (harms.stet and rules.stet). A *lasting breach* runs from one
+breaching reading to another, with no gap and only brief recoveries between, and takes at least
+`min_duration`. Time spent wandering in breach counts toward that, and those recoveries don't.
 - `find_episodes` misses no lasting breach, wherever it is. Each lies within one episode, whose
-  worst level is critical if the breach was. If every reading has been breaching for the last
-  `min_duration`, with no gap, that episode has no end.
+  worst level is critical if the breach was. If the series ends with nothing but breaching readings
+  for the warning's `min_duration`, with no gap, its last episode has no end.
 - Each episode holds a lasting breach of its worst level, so a shorter one is never reported, and
   a gap never confirms one.
 - Each episode from `find_episodes` counts every gap within it as unobserved, and no other time. Its
   excess is no more than its peak could have built up in the rest of its time.
 - No episode reaches into a recovery that has lasted `min_recovery`.
 - `severity()` is at least a lasting breach's level, from the reading that completes the breach
-  until a recovery from that level has lasted. It's never at a level without a lasting breach, and
-  it has left a level once a recovered reading shows that a recovery from it has lasted.
+  until a recovery from that level has lasted.
+- An alarm is never on without a lasting breach of one level or the other, and never critical
+  without a critical one. It leaves a level once a recovered reading shows that a recovery from that
+  level has lasted.
 
 And however often a monitor's limit is changed:
-- What's said above of episodes and levels holds for each limit and the readings given under it.
+- What's said above of episodes and levels holds from each change to the next.
 - No reading's value is judged by a later limit. After a change, the episodes and the level are
   those of a new monitor that's given only the readings accepted since (proved.stet).
-- Only a bad limit is refused. It changes nothing, and nor does the limit that's already in force.
-- A change reports nothing but the close of the open episode. No later episode starts before that
-  one's end, or its latest reading if it has no end.
+- A change is refused just when the limit is bad, and then nothing changes. Giving the limit that's
+  already in force does nothing either.
+- Any other change closes the open episode, if there is one, and reports nothing else. No later
+  episode starts before that one's end, or its latest reading if it has no end.
 - If you call `finish`, each episode is closed exactly once, and telling the time changes no
   episode, level or gap (proved.stet).
-- The latest reading and a reported silence are kept. Each gap is reported once, by the limit that's
-  in force at the reading that ends it (proved.stet).
+- The latest reading and a reported silence are kept. Each gap is reported once, and what counts as
+  one is decided by the limit that's in force when the next reading comes (proved.stet).
 
 **Where the proofs stop.** NOTES.md has the rules behind these.
 - A breach is measured to its last breaching reading. One that only reaches `min_duration` in the
   silence or the wandering after that isn't reported, or if it's critical, doesn't raise the level.
-- A breach belongs to one limit. One that only lasts `min_duration` across a change isn't reported,
-  and the episodes on either side of a change may be less than `min_recovery` apart.
+- A breach can't last across a gap. So if the readings are always more than `max_silence` apart, a
+  level with a `min_duration` is never reached, however bad they are.
+- A change of limit turns the alarm off, even a critical one with no recovery. A breach that only
+  lasts `min_duration` across a change isn't reported, and the episodes on either side of a change
+  may be less than `min_recovery` apart.
+- An outage that spans a change is no gap if the new limit allows it, even if it had already been
+  too long for the old one.
 - An alarm needn't stand down until a recovered reading shows that the recovery has lasted. So
   wandering can keep it on, and lone critical spikes can keep it critical.
 - The compiler refuses to copy a `Monitor` or finish it twice, but doesn't make you finish it.
