@@ -46,3 +46,62 @@ Under one limit:
    95, is still a warning. (0, -8) (5, -8) (6, -15) (30, -8) (31, -15) (55, -8) never eases.
 9. **A silence at either end of a series isn't a gap.** A monitor with no reading reports nothing at
    600. After (0, -16) (15, -16) it does report silent, but `finish` then gives nothing unobserved.
+
+## 2027-01-07, a second look at the same code (fb08e24)
+**No bug found.** This review looked where the one above didn't.
+
+### What was tried
+All of it ran from new projects that had added the package, and none of it is committed.
+- One caller, built four ways: optimized, for development, as JavaScript and as WebAssembly. They
+  agreed on 20,000 random runs of readings, ticks and changes, over the whole range of values and
+  times. `to_float` matched exact arithmetic to 15 digits.
+- 40,000 short series, each run again with one thing changed, which needs no model. The episodes
+  matched on the other side, in Fahrenheit, shifted across 1970, and with each reading sent twice.
+  No alarm was lowered by a shorter `min_duration`, a longer `min_recovery`, dropping `max_silence`
+  or adding a critical level. A worse reading or a tighter trigger can lower one (see 11).
+- Three tasks that add, tick and reload the limit of one shared monitor, which closed just the
+  episodes of `find_episodes`. A million monitors at once, and 1.25 million episodes from one series,
+  took a second together.
+- Five ways to copy a monitor, and setting one of its fields, all of which the compiler refuses.
+- Saving episodes and limits as bytes, which read back equal, and as JSON (see 16).
+- A batch of readings sent again, a sensor's clock that lags or stops, README.md's advice to
+  callers, and the demo.
+
+### For the owner to decide
+None of these breaks a stated rule, and the gaps ticket settled the rules behind 10, 11 and 15. But
+each could hurt a user, and each was run. The limits and units are as above, and the numbers go on
+from there.
+
+10. **A minute at the recovery level can hide a freezer that's warm most of the time.** Repeat
+    (0, -11) (14, -11) (15, -20) (16, -18) every 25 minutes for a day, and nothing is reported,
+    since the nine minutes of wandering count as recovery. With -19.9 in place of -20, it's one
+    episode of 6,090 degree-minutes. Should a recovery last only by time at the recovery level?
+11. **An outage counts as a recovery, so a thawed freezer's reading turns the alarm off.** After
+    (0, -5) (5, -5) (10, -20), the alarm is critical. (600, 5) reports the gap and closes the
+    episode, with its end at 10 and nothing unobserved. The alarm is off until the breach has lasted
+    again. A better reading, (600, -19), leaves a warning on. Should a recovery that nobody saw
+    close an episode, when the next reading is a breach?
+12. **README.md's advice hides a dead sensor.** For a sensor that reports only changes, it says to
+    repeat the last value on a timer. If that sensor dies at (0, -22), ten hours of repeats and
+    ticks report nothing, in spite of `max_silence`. Should the advice say to repeat a value only
+    while the sensor is known to be alive?
+13. **A sensor whose clock has stopped raises no alarm, and keeps getting an all-clear.** After
+    (0, -22), tell it that it's 31, 32, 33 and 34, and give (0, -5) after each. Every tick reports
+    silent, every reading reports `:withdrawn`, and no episode opens. A clock that's 36 minutes slow
+    also gives that pair for every reading. Should a reading that's no later than the latest
+    withdraw a silence?
+14. **An episode that a change closed looks as if it's still going on.** (0, -16) (15, -16), a change
+    to ice cream and back, and (20, -16) (35, -16) give two freezer episodes, from 0 and from 20.
+    Neither has an end, and nothing in the first says that it stopped at 15. The demo and README.md's
+    first example print a missing end as "now", so in such a report the two would overlap. Should a
+    closed episode say how far it ran?
+15. **Brief blips add up to one very long episode.** Give -17 every ten minutes, and -21 ten seconds
+    after each. At 910 an episode opens from 0, though the freezer was at -21 for 98% of that time.
+    Only its small excess shows that. Should an episode also give its time in breach?
+16. **Episodes can no longer be written as JSON.** A caller's `data S is Json { e: List<Episode> }`
+    worked before the gaps ticket (b4815db). Now it doesn't compile, even with no `max_silence`,
+    because JSON has no form for `unobserved`, a `Duration`. A `Limit` is refused for the same
+    reason, so a caller needs its own records for both. Should the package offer JSON?
+17. **A 32-bit float at the trigger can count as a breach.** An `F32` of 100.3 is 100.300003 by
+    `Value.from_float(F64(x), :half_even)`, and opens an episode above 100.3 with no `min_duration`.
+    Should README.md say to round to the sensor's own places first?
