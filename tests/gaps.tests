@@ -176,3 +176,23 @@ test "finishing a silent monitor returns its episode as of the latest reading" {
   expect monitor.tick(minute(300)) == [:silent(reading(5, -8))]
   expect monitor.finish().map(summary) == "0.. critical, peak (0, -8), excess 50"
 }
+
+test "a repeated reading becomes the latest, and leaves a silence as it is" {
+  (n, ending) = each((600, "600 resumed (0, -5) (600, -22)"), (10, "10 withdrawn"))
+  var monitor = Monitor.new(freezer)
+  expect feed(edit monitor, [(0, -22)]) == []
+  expect monitor.tick(minute(31)) == [:silent(reading(0, -22))]
+  expect feed(edit monitor, [(0, -22)]) == []
+  expect monitor.tick(minute(32)) == []
+  expect feed(edit monitor, [(0, -5)]) == []
+  expect monitor.silent_since() == reading(0, -5)
+  expect feed(edit monitor, [(n, -22)]) == [ending]
+}
+
+test "a repeated reading is still judged while the monitor is silent" {
+  var monitor = Monitor.new(freezer)
+  expect feed(edit monitor, [(0, -16), (15, -19)]) == []
+  expect monitor.tick(minute(46)) == [:silent(reading(15, -19))]
+  expect feed(edit monitor, [(15, -16)]) == ["15 opened"]
+  expect monitor.silent_since() == reading(15, -16)
+}
