@@ -1,19 +1,6 @@
 // Giving a running monitor a new limit, as a user sees it.
-import excursions { BadLimit, Level, Limit, Monitor, OutOfOrder }
-import ./helpers { feed, freezer, minute, reading, summary }
-
-const ice_cream = Limit {
-  side: :above,
-  warning: Level { trigger: -24, recovery: -26, min_duration: 10m },
-  min_recovery: 5m,
-  max_silence: 20m,
-}
-
-const chiller = Limit {
-  side: :below,
-  warning: Level { trigger: 2, recovery: 3, min_duration: 10m },
-  min_recovery: 5m,
-}
+import excursions { BadLimit, Limit, Monitor, OutOfOrder }
+import ./helpers { chiller, feed, freezer, ice_cream, minute, reading, summary }
 
 test "a tighter limit judges only the readings that come after it" {
   var monitor = Monitor.new(freezer)

@@ -9,6 +9,19 @@ pub const freezer = Limit {
   max_silence: 30m,
 }
 
+pub const ice_cream = Limit {
+  side: :above,
+  warning: Level { trigger: -24, recovery: -26, min_duration: 10m },
+  min_recovery: 5m,
+  max_silence: 20m,
+}
+
+pub const chiller = Limit {
+  side: :below,
+  warning: Level { trigger: 2, recovery: 3, min_duration: 10m },
+  min_recovery: 5m,
+}
+
 pub fn minute(n: Int) -> Moment { Moment.epoch() + n * 1m }
 
 pub fn reading(n: Int, value: Value) -> Reading { Reading { at: minute(n), value } }

@@ -193,9 +193,12 @@ fn Follower.tick(edit self, now: Moment) {
 }
 
 fn Follower.add(edit self, reading: Reading) {
+  is_repeat = @readings.last()?.at == reading.at
   @readings.push(reading)
   events = @monitor.add(reading)
-  ahead = model_silence_events(@limit, @readings, @silent_since.take() is not none)
+  was_silent = @silent_since.take() is not none
+  if is_repeat and was_silent { @silent_since = reading }
+  ahead = model_silence_events(@limit, @readings, was_silent and not is_repeat)
   expect events.first_items(ahead.size) == ahead
   for event in events[ahead.size..] {
     match event {

@@ -1,0 +1,60 @@
+// What must never happen to a user, whatever calls they make. These use nothing of the model, so
+// they don't share its mistakes.
+import excursions { Event, Limit, Monitor, Reading, Value }
+import ./helpers { chiller, freezer, ice_cream, minute }
+
+// Each of these picks from a few choices, so that calls often meet at a time or at a limit.
+type Pick = Int where 0 <= it <= 5
+type Call = add(wait: Pick, value: Pick) | tick(wait: Pick) | change(levels: Pick, silence: Pick)
+
+const waits = [0m, 5m, 20m, 25m, 40m, 600m]
+const values: [Value; 6] = [-27, -22, -19, -16, -5, 4]
+const silences: [Duration?; 6] = [none, 20m, 25m, 30m, 45m, 600m]
+const limits = [freezer, ice_cream, chiller]
+
+fn pick_limit(levels: Pick, silence: Pick) -> Limit {
+  Limit { ..limits[levels % limits.size], max_silence: silences[silence] }
+}
+
+// A monitor, and what its user has given it.
+type User { monitor: Monitor, limit: Limit, latest: Reading? = none }
+
+fn User.new() -> User { User { monitor: Monitor.new(freezer), limit: freezer } }
+
+fn User.now(self) -> Moment { @latest?.at else minute(0) }
+
+fn User.make(edit self, call: Call) -> List<Event> {
+  match call {
+    :add(wait, value) => {
+      reading = Reading { at: @now() + waits[wait], value: values[value] }
+      @latest = reading
+      @monitor.add(reading)
+    }
+    :tick(wait) => @monitor.tick(@now() + waits[wait])
+    :change(levels, silence) => {
+      @limit = pick_limit(levels, silence)
+      @monitor.change_limit(@limit)
+    }
+  }
+}
+
+test "a dead sensor's alarm is raised once, and stays on just until a later reading comes" (
+  calls: List<Call>,
+) {
+  var user = User.new(), is_on = false
+  for call in calls {
+    before = user.now()
+    for event in user.make(call) {
+      if event is :silent(_) {
+        expect not is_on
+        is_on = true
+      } else if event is :resumed(_) | :withdrawn {
+        expect is_on and user.now() > before
+        is_on = false
+      }
+    }
+
+    if user.now() > before { expect not is_on }
+    expect user.monitor.silent_since() == if is_on { user.latest } else { none }
+  }
+}
