@@ -27,7 +27,7 @@ A breach, a recovery and an episode each belong to one limit, and to the reading
 7. An episode's peak, worst level and excess are those of its own readings, with none left out.
 8. A live alarm is at the level that the readings warrant, and the events report each change once.
 9. Every gap is reported exactly once, and a reported silence is resumed or withdrawn by the very
-   next accepted reading.
+   next accepted reading with a later time, and by nothing else.
 10. Time that nobody observed never adds excess or confirms a breach.
 11. Telling a monitor the time, however often and whatever the time, never changes its episodes, its
     level or its gaps.
@@ -65,8 +65,8 @@ A breach, a recovery and an episode each belong to one limit, and to the reading
   warning, and escalates at (110, -8).
 - An episode's unobserved time is that of the gaps between its start and its end, or its latest
   reading while it has no end. So a gap in a recovery only counts once that turns out to be brief.
-- A monitor doesn't remember the times that it's told. After a stored reading it isn't silent,
-  however old that reading is, until it's told the time again.
+- A monitor doesn't remember the times that it's told. After a stored reading with a later time it
+  isn't silent, however old that reading is, until it's told the time again.
 - Finishing a silent monitor reports no gap, and adds no unobserved time, since a gap takes two
   readings.
 - A change of limit forgets a breach that hasn't opened an episode. The latest reading starts no

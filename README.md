@@ -93,8 +93,11 @@ A monitor has no clock, so call `tick` on a timer to hear of a dead sensor. No t
 | Event | When |
 |-|-|
 | `:silent(reading)` | The time is more than `max_silence` after this reading, the latest. It comes once, from `tick`, or else from the `add` that ends the gap. |
-| `:resumed(gap)` | The next accepted reading has come, and there was a gap. |
+| `:resumed(gap)` | A reading with a later time has come, and there was a gap. |
 | `:withdrawn` | It shows that there was none. That happens when a logger sends stored readings late, since one is accepted even if it's dated before a time that the monitor was told. It also happens when a new limit allows a silence that long. |
+
+A reading with the same time as the latest is judged like any other, and becomes the latest. But it
+doesn't show that the sensor is alive, so a silent monitor stays silent, and doesn't say so again.
 
 **A sensor that has never reported isn't noticed.** A silence is timed from the latest reading, so
 check for yourself that the first one arrives.
@@ -160,8 +163,9 @@ For every series under any one limit:
   Only a critical reading escalates, and only one that's back at the critical recovery level eases.
 - `find_gaps` lists every gap and nothing else, and a monitor reports just those as resumed, once
   each and in order (proved.stet).
-- A silence is reported just when the table above says. The very next accepted reading resumes or
-  withdraws it, ahead of its other events, and a refused reading changes nothing.
+- A silence is reported just when the table above says. The very next accepted reading with a later
+  time resumes or withdraws it, ahead of its other events. One with the same time doesn't, and a
+  refused reading changes nothing.
 - Telling a monitor the time never changes its episodes, its level or its gaps (proved.stet).
 - Only bad limits and readings that go back in time are refused, and the refusal names a real fault.
 - No sum overflows.

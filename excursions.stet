@@ -59,7 +59,7 @@ pub unique type Monitor {
   limit: Limit,
   latest: Reading?,
   candidate: Candidate?,
-  // Whether a silence has been reported since the latest reading.
+  // Whether a silence has been reported since the latest reading's time.
   is_silent: Bool = false,
   // Every reading accepted since the limit was given. Only proofs see them, so they take no memory.
   readings: ProofOnly<List<Reading>> = proof_only([]),
@@ -168,8 +168,8 @@ pub fn Monitor.new(limit: Limit) -> Monitor fails BadLimit {
   Monitor { limit, latest: none, candidate: none }
 }
 
-// Takes the next reading, and returns what it changed, in order. Readings may share a time. One
-// that goes back in time is refused, and changes nothing.
+// Takes the next reading, and returns what it changed, in order. Readings may share a time, but
+// only a later one ends a silence. One that goes back in time is refused, and changes nothing.
 pub fn Monitor.add(edit self, reading: Reading) -> List<Event> fails OutOfOrder {
   claim fails == (old @latest is some(latest) and reading.at < latest.at)
   claim if fails OutOfOrder { at, previous } { at == reading.at and previous == old @latest?.at }
@@ -179,13 +179,15 @@ pub fn Monitor.add(edit self, reading: Reading) -> List<Event> fails OutOfOrder 
     identical(self, old self)
   }
 
-  // A gap is reported once, ahead of any other event, and no silence outlasts an accepted reading.
+  // A gap is reported once, ahead of any other event. A silence ends just when a later reading
+  // comes.
+  spec is_repeat = old @latest?.at == reading.at
   spec ahead = silence_events(old @limit, old @latest, old @is_silent, reading)
 
   claim if succeeds {
     result.first_items(ahead.size) == ahead
       and (every i in ahead.size..result.size { not is_about_silence(result[i]) })
-      and not @is_silent
+      and @is_silent == (old @is_silent and is_repeat)
   }
 
   // Each episode opens once and closes once.
@@ -247,7 +249,9 @@ pub fn Monitor.add(edit self, reading: Reading) -> List<Event> fails OutOfOrder 
   }
 
   var events = List<Event>()
-  if @latest is some(latest) {
+
+  // A reading that repeats the latest's time doesn't show that the sensor is alive.
+  if @latest is some(latest) and reading.at != latest.at {
     if @limit.gap_between(latest, reading) is some(gap) {
       if not @is_silent { events.push(:silent(latest)) }
       events.push(:resumed(gap))
@@ -258,9 +262,10 @@ pub fn Monitor.add(edit self, reading: Reading) -> List<Event> fails OutOfOrder 
         candidate.excess.units += @limit.excess_units(latest, reading.at)
       }
     }
+
+    @is_silent = false
   }
 
-  @is_silent = false
   @latest = reading
   @readings = proof_only(@readings + [reading])
   zone = @limit.warning.zone(@limit.side, reading.value)

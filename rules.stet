@@ -131,7 +131,7 @@ spec fn silence_events(limit: Limit, latest: Reading?, is_silent: Bool, next: Re
     return if is_silent { [:resumed(gap)] } else { [:silent(before), :resumed(gap)] }
   }
 
-  if is_silent { [:withdrawn] } else { [] }
+  if is_silent and latest?.at != next.at { [:withdrawn] } else { [] }
 }
 
 // Every gap of a series, in order.
