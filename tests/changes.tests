@@ -12,11 +12,12 @@ test "a tighter limit judges only the readings that come after it" {
     == ["35 closed 15..30 warning, peak (15, -22), excess 30"]
 }
 
-test "a looser limit allows warmer readings, further apart" {
+test "a looser limit allows warmer readings, and after the next one, further apart" {
   var monitor = Monitor.new(ice_cream)
   expect feed(edit monitor, [(0, -27)]) == []
   expect monitor.change_limit(freezer) == []
-  expect feed(edit monitor, [(25, -22), (40, -22), (65, -22)]) == []
+  expect feed(edit monitor, [(25, -22), (40, -22), (65, -22)])
+    == ["25 silent (0, -27)", "25 resumed (0, -27) (25, -22)"]
 }
 
 test "a sensor that died before the change is reported by the new longest silence" {
@@ -75,7 +76,8 @@ test "a limit can be changed twice in a row, and to the other side" {
     == ["15 opened", "30 closed 0..20 warning, peak (0, -16), excess 40"]
   expect monitor.change_limit(ice_cream) == []
   expect monitor.change_limit(chiller) == []
-  expect feed(edit monitor, [(600, 1), (610, 0)]) == ["610 opened"]
+  expect feed(edit monitor, [(600, 1), (610, 0)])
+    == ["600 silent (30, -22)", "600 resumed (30, -22) (600, 1)", "610 opened"]
   expect monitor.current().map(summary) == "600.. warning, peak (610, 0), excess 10"
 }
 
@@ -129,19 +131,55 @@ test "giving the same limit again neither hides a breach nor splits an episode" 
   expect monitor.finish().map(summary) == "0.. warning, peak (0, -16), excess 60"
 }
 
-test "a reported silence outlasts a change, and the new limit says whether it was a gap" {
-  (limit, ending) = each(
-    (ice_cream, "50 resumed (0, -27) (50, -27)"),
-    (Limit { ..freezer, max_silence: 50m }, "50 withdrawn"),
-    (chiller, "50 withdrawn"),
-  )
-
+test "a reported silence outlasts a change, and is a gap even if the new limit allows it" {
+  limit = each(ice_cream, Limit { ..freezer, max_silence: 50m }, chiller)
   var monitor = Monitor.new(freezer)
   expect feed(edit monitor, [(0, -27)]) == []
   expect monitor.tick(minute(31)) == [:silent(reading(0, -27))]
   expect monitor.change_limit(limit) == []
   expect monitor.tick(minute(60)) == []
   expect monitor.silent_since() == reading(0, -27)
-  expect feed(edit monitor, [(50, -27)]) == [ending]
+  expect feed(edit monitor, [(50, -27)]) == ["50 resumed (0, -27) (50, -27)"]
   expect monitor.silent_since() is none
+}
+
+test "an outage is kept through a change to a limit with no longest silence" {
+  var monitor = Monitor.new(freezer)
+  expect feed(edit monitor, [(0, -22)]) == []
+  expect monitor.tick(minute(31)) == [:silent(reading(0, -22))]
+  expect monitor.change_limit(chiller) == []
+  expect feed(edit monitor, [(600, 4), (1200, 4)]) == ["600 resumed (0, -22) (600, 4)"]
+}
+
+test "that outage is kept by a monitor that's never told the time" {
+  var monitor = Monitor.new(freezer)
+  expect feed(edit monitor, [(0, -22)]) == []
+  expect monitor.change_limit(chiller) == []
+  expect feed(edit monitor, [(600, 4), (1200, 4)])
+    == ["600 silent (0, -22)", "600 resumed (0, -22) (600, 4)"]
+}
+
+test "the shortest of several longest silences holds, even after a repeated reading" {
+  var monitor = Monitor.new(freezer)
+  expect feed(edit monitor, [(0, -27)]) == []
+  expect monitor.change_limit(ice_cream) == []
+  expect monitor.change_limit(chiller) == []
+  expect feed(edit monitor, [(0, 4)]) == []
+  expect monitor.tick(minute(20)) == []
+  expect monitor.tick(minute(21)) == [:silent(reading(0, 4))]
+}
+
+test "before the first reading, a longer silence applies at once" {
+  var monitor = Monitor.new(freezer)
+  expect monitor.change_limit(chiller) == []
+  expect feed(edit monitor, [(0, 4), (600, 4)]) == []
+}
+
+test "a gap that only the earlier limit sees confirms no breach of the new one" {
+  var monitor = Monitor.new(freezer)
+  expect feed(edit monitor, [(0, -22)]) == []
+  expect monitor.change_limit(chiller) == []
+  expect feed(edit monitor, [(0, 1), (600, 1), (1200, 1)])
+    == ["600 silent (0, 1)", "600 resumed (0, 1) (600, 1)", "1200 opened"]
+  expect monitor.current().map(summary) == "600.. warning, peak (600, 1), excess 600"
 }
