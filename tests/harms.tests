@@ -1,6 +1,6 @@
 // What must never happen to a user, whatever calls they make. These use nothing of the model, so
 // they don't share its mistakes.
-import excursions { Event, Limit, Monitor, Reading, Value }
+import excursions { Event, Gap, Limit, Monitor, Reading, Value }
 import ./helpers { chiller, freezer, ice_cream, minute }
 
 // Each of these picks from a few choices, so that calls often meet at a time or at a limit.
@@ -56,5 +56,38 @@ test "a dead sensor's alarm is raised once, and stays on just until a later read
 
     if user.now() > before { expect not is_on }
     expect user.monitor.silent_since() == if is_on { user.latest } else { none }
+  }
+}
+
+fn is_too_long(wait: Duration, given: [Limit]) -> Bool {
+  given.any(limit => limit.max_silence is some(longest) and wait > longest)
+}
+
+test "an outage is reported just if it's too long for a limit that was in force during it" (
+  calls: List<Call>,
+) {
+  var user = User.new(), given: List<Limit> = [freezer]
+  for call in calls {
+    latest = user.latest
+    events = user.make(call)
+    before = latest else {
+      given = [user.limit]
+      continue
+    }
+
+    match call {
+      :change(_, _) => given.push(user.limit)
+      :tick(wait) => if is_too_long(waits[wait], given) {
+        expect user.monitor.silent_since() == before
+      } else {
+        expect events == []
+      }
+      :add(wait, value) => {
+        gap = Gap { before, after: Reading { at: user.now(), value: values[value] } }
+        expect events.filter(event => event is :resumed(_))
+          == if is_too_long(waits[wait], given) { [Event.resumed(gap)] } else { [] }
+        if user.now() > before.at { given = [user.limit] }
+      }
+    }
   }
 }

@@ -10,15 +10,22 @@ fn past(side: Side, value: Value, mark: Value) -> i128 {
   if side == :above { i128(value.units) - mark.units } else { i128(mark.units) - value.units }
 }
 
-fn has_gap_after(limit: Limit, readings: [Reading], i: Int) -> Bool {
+// A reading, with each longest silence that was in force while it was awaited.
+data Entry { at: Moment, value: Value, silences: List<Duration?> }
+
+fn Entry.reading(self) -> Reading { Reading { at: @at, value: @value } }
+
+fn has_gap_after(readings: [Entry], i: Int) -> Bool {
   next = readings.get(i + 1) else return false
-  limit.max_silence is some(longest) and next.at - readings[i].at > longest
+  next.silences.any(silence => silence is some(longest) and next.at - readings[i].at > longest)
 }
 
-fn model_gaps(limit: Limit, readings: [Reading]) -> List<Gap> {
+fn model_gaps(readings: [Entry]) -> List<Gap> {
   var gaps = List<Gap>()
   for i, before in readings {
-    if has_gap_after(limit, readings, i) { gaps.push(Gap { before, after: readings[i + 1] }) }
+    if has_gap_after(readings, i) {
+      gaps.push(Gap { before: before.reading(), after: readings[i + 1].reading() })
+    }
   }
 
   gaps
@@ -28,7 +35,7 @@ fn model_gaps(limit: Limit, readings: [Reading]) -> List<Gap> {
 data Stretch { first: Int, stop: Int }
 
 // The breaches of a level, in groups that only brief recoveries separate.
-fn joined_breaches(limit: Limit, level: Level, readings: [Reading]) -> List<List<Stretch>> {
+fn joined_breaches(limit: Limit, level: Level, readings: [Entry]) -> List<List<Stretch>> {
   var groups = List<List<Stretch>>(), from = 0
   while readings[from..].find_where(r => past(limit.side, r.value, level.trigger) > 0)
       is some(skip) {
@@ -47,7 +54,7 @@ fn joined_breaches(limit: Limit, level: Level, readings: [Reading]) -> List<List
 
 // The positions of the breaching readings by which a group has been in breach for long enough.
 // After a gap, the count starts again at the next breaching reading.
-fn confirmations(limit: Limit, level: Level, readings: [Reading], group: [Stretch]) -> List<Int> {
+fn confirmations(limit: Limit, level: Level, readings: [Entry], group: [Stretch]) -> List<Int> {
   var found = List<Int>(), lasted: Duration? = none
   for i in group[0].first..group[group.size - 1].stop {
     if past(limit.side, readings[i].value, level.trigger) > 0 {
@@ -57,7 +64,7 @@ fn confirmations(limit: Limit, level: Level, readings: [Reading], group: [Stretc
     }
 
     next = readings.get(i + 1) else break
-    if has_gap_after(limit, readings, i) {
+    if has_gap_after(readings, i) {
       lasted = none
     } else if group.any(stretch => stretch.first <= i < stretch.stop) {
       lasted = lasted.map(so_far => so_far + (next.at - readings[i].at))
@@ -67,14 +74,14 @@ fn confirmations(limit: Limit, level: Level, readings: [Reading], group: [Stretc
   found
 }
 
-fn critical_confirmations(limit: Limit, readings: [Reading]) -> List<Int> {
+fn critical_confirmations(limit: Limit, readings: [Entry]) -> List<Int> {
   level = limit.critical else return []
   joined_breaches(limit, level, readings)
     .flat_map(group => confirmations(limit, level, readings, group))
 }
 
 // The episodes of a part of a series, in which no gap forgets a breach.
-fn part_episodes(limit: Limit, readings: [Reading]) -> List<Episode> {
+fn part_episodes(limit: Limit, readings: [Entry]) -> List<Episode> {
   critical = critical_confirmations(limit, readings)
   var episodes = List<Episode>()
   for group in joined_breaches(limit, limit.warning, readings) {
@@ -88,7 +95,7 @@ fn part_episodes(limit: Limit, readings: [Reading]) -> List<Episode> {
     for i in first..stop {
       if past(limit.side, readings[i].value, peak.value) > 0 { peak = readings[i] }
       next = readings.get(i + 1) else break
-      if has_gap_after(limit, readings, i) {
+      if has_gap_after(readings, i) {
         unobserved += next.at - readings[i].at
         continue
       }
@@ -100,7 +107,7 @@ fn part_episodes(limit: Limit, readings: [Reading]) -> List<Episode> {
     episodes.push(Episode {
       start: readings[first].at,
       end: readings.get(stop)?.at,
-      peak,
+      peak: peak.reading(),
       worst: if is_critical { :critical } else { :warning },
       excess: Excess { units },
       unobserved,
@@ -112,7 +119,7 @@ fn part_episodes(limit: Limit, readings: [Reading]) -> List<Episode> {
 
 // Whether a recovered reading after a position comes long enough after an earlier one, with no
 // breaching reading between them.
-fn has_recovered_since(limit: Limit, level: Level, readings: [Reading], from: Int) -> Bool {
+fn has_recovered_since(limit: Limit, level: Level, readings: [Entry], from: Int) -> Bool {
   readings[from..].split_where(r => past(limit.side, r.value, level.trigger) > 0).any(calm => {
     recovered = calm.filter(r => past(limit.side, r.value, level.recovery) <= 0)
     recovered.size > 0 and recovered[recovered.size - 1].at - recovered[0].at >= limit.min_recovery
@@ -120,7 +127,7 @@ fn has_recovered_since(limit: Limit, level: Level, readings: [Reading], from: In
 }
 
 // The level that such a part is at after its last reading.
-fn part_severity(limit: Limit, readings: [Reading]) -> Severity? {
+fn part_severity(limit: Limit, readings: [Entry]) -> Severity? {
   first = (try joined_breaches(limit, limit.warning, readings).last())[0].first
   if part_episodes(limit, readings[first..]).is_empty() { return none }
   if has_recovered_since(limit, limit.warning, readings, first) { return none }
@@ -132,10 +139,10 @@ fn part_severity(limit: Limit, readings: [Reading]) -> Severity? {
 }
 
 // Cuts a series at each gap that begins with no episode open, since nothing is kept across those.
-fn parts(limit: Limit, readings: [Reading]) -> List<List<Reading>> {
-  var found = List<List<Reading>>(), from = 0
+fn parts(limit: Limit, readings: [Entry]) -> List<List<Entry>> {
+  var found = List<List<Entry>>(), from = 0
   for i in 0..readings.size {
-    if has_gap_after(limit, readings, i) and part_severity(limit, readings[from..i + 1]) is none {
+    if has_gap_after(readings, i) and part_severity(limit, readings[from..i + 1]) is none {
       found.push(readings[from..i + 1])
       from = i + 1
     }
@@ -145,17 +152,17 @@ fn parts(limit: Limit, readings: [Reading]) -> List<List<Reading>> {
   found
 }
 
-fn model_episodes(limit: Limit, readings: [Reading]) -> List<Episode> {
+fn model_episodes(limit: Limit, readings: [Entry]) -> List<Episode> {
   parts(limit, readings).flat_map(part => part_episodes(limit, part))
 }
 
-fn model_severity(limit: Limit, readings: [Reading]) -> Severity? {
+fn model_severity(limit: Limit, readings: [Entry]) -> Severity? {
   part_severity(limit, try parts(limit, readings).last())
 }
 
 // The events about silence that the last reading should begin with.
-fn model_silence_events(limit: Limit, readings: [Reading], was_silent: Bool) -> List<Event> {
-  if model_gaps(limit, readings.last_items(2)).first() is some(gap) {
+fn model_silence_events(readings: [Entry], was_silent: Bool) -> List<Event> {
+  if model_gaps(readings.last_items(2)).first() is some(gap) {
     return if was_silent { [:resumed(gap)] } else { [:silent(gap.before), :resumed(gap)] }
   }
 
@@ -167,7 +174,9 @@ fn model_silence_events(limit: Limit, readings: [Reading], was_silent: Bool) -> 
 type Follower {
   monitor: Monitor,
   limit: Limit,
-  readings: List<Reading> = [],
+  // Each longest silence that has been in force since the latest reading's time.
+  silences: List<Duration?>,
+  readings: List<Entry> = [],
   // How many of those came before the limit was given.
   earlier: Size = 0,
   // The episodes that have been closed since then.
@@ -176,15 +185,17 @@ type Follower {
   silent_since: Reading? = none,
 }
 
-fn Follower.new(limit: Limit) -> Follower { Follower { monitor: Monitor.new(limit), limit } }
+fn Follower.new(limit: Limit) -> Follower {
+  Follower { monitor: Monitor.new(limit), limit, silences: [limit.max_silence] }
+}
 
 // Expects a report at the first time that's too long after the latest reading.
 fn Follower.tick(edit self, now: Moment) {
   if @silent_since is none
       and @readings.last() is some(last)
-      and has_gap_after(@limit, [last, Reading { ..last, at: now }], 0) {
-    expect @monitor.tick(now) == [:silent(last)]
-    @silent_since = last
+      and has_gap_after([last, Entry { at: now, value: 0, silences: @silences }], 0) {
+    expect @monitor.tick(now) == [:silent(last.reading())]
+    @silent_since = last.reading()
   } else {
     expect @monitor.tick(now) == []
   }
@@ -194,11 +205,12 @@ fn Follower.tick(edit self, now: Moment) {
 
 fn Follower.add(edit self, reading: Reading) {
   is_repeat = @readings.last()?.at == reading.at
-  @readings.push(reading)
+  @readings.push(Entry { at: reading.at, value: reading.value, silences: @silences })
+  if not is_repeat { @silences = [@limit.max_silence] }
   events = @monitor.add(reading)
   was_silent = @silent_since.take() is not none
   if is_repeat and was_silent { @silent_since = reading }
-  ahead = model_silence_events(@limit, @readings, was_silent and not is_repeat)
+  ahead = model_silence_events(@readings, was_silent and not is_repeat)
   expect events.first_items(ahead.size) == ahead
   for event in events[ahead.size..] {
     match event {
@@ -229,6 +241,8 @@ fn Follower.add(edit self, reading: Reading) {
 // Expects the old limit's episodes to end up as those of a series that stopped here.
 fn Follower.change_limit(edit self, limit: Limit) {
   events = @monitor.change_limit(limit)
+  if @readings.is_empty() { @silences.clear() }
+  @silences.push(limit.max_silence)
   if limit == @limit {
     expect events == []
   } else {
@@ -262,8 +276,8 @@ fn expect_agreement(limit: Limit, readings: [Reading], ticks: [List<Moment>] = [
     follower.add(reading)
   }
 
-  expect find_episodes(limit, readings) == model_episodes(limit, readings)
-  expect find_gaps(limit, readings) == model_gaps(limit, readings)
+  expect find_episodes(limit, readings) == model_episodes(limit, follower.readings)
+  expect find_gaps(limit, readings) == model_gaps(follower.readings)
 }
 
 // With so few values and times, readings often land exactly on a level or a deadline.
