@@ -26,8 +26,8 @@ A breach, a recovery and an episode each belong to one limit, and to the reading
 6. A brief recovery never splits an episode, and a lasting one always does.
 7. An episode's peak, worst level and excess are those of its own readings, with none left out.
 8. A live alarm is at the level that the readings warrant, and the events report each change once.
-9. Every gap is reported exactly once, and a reported silence is resumed or withdrawn by the very
-   next accepted reading with a later time, and by nothing else.
+9. No change of limit or repeated reading hides an outage. Every gap is reported exactly once, and a
+   reported silence is resumed or withdrawn by the very next accepted reading with a later time.
 10. Time that nobody observed never adds excess or confirms a breach.
 11. Telling a monitor the time, however often and whatever the time, never changes its episodes, its
     level or its gaps.
@@ -74,6 +74,6 @@ A breach, a recovery and an episode each belong to one limit, and to the reading
 - An episode that a change closes runs no further than the latest reading, even if it has no end.
   The next may start sooner than `min_recovery` after it.
 - A monitor keeps its latest reading through a change. An earlier one is still refused, and a
-  silence or a gap is timed from it, by the limit that's in force when the time or the reading comes.
-- A reported silence outlasts a change, and isn't reported again. The next accepted reading withdraws
-  it if the new limit sees no gap, as it never does without a longest silence.
+  silence or a gap is timed from it, by the shortest longest silence of any limit since its time.
+- A gap that only an earlier limit sees is a gap for the new limit's episodes too. So it forgets a
+  breach that a repeated reading began, even if the new limit has no longest silence.

@@ -94,7 +94,7 @@ A monitor has no clock, so call `tick` on a timer to hear of a dead sensor. No t
 |-|-|
 | `:silent(reading)` | The time is more than `max_silence` after this reading, the latest. It comes once, from `tick`, or else from the `add` that ends the gap. |
 | `:resumed(gap)` | A reading with a later time has come, and there was a gap. |
-| `:withdrawn` | It shows that there was none. That happens when a logger sends stored readings late, since one is accepted even if it's dated before a time that the monitor was told. It also happens when a new limit allows a silence that long. |
+| `:withdrawn` | It shows that there was none. That happens when a logger sends stored readings late, since one is accepted even if it's dated before a time that the monitor was told. |
 
 A reading with the same time as the latest is judged like any other, and becomes the latest. But it
 doesn't show that the sensor is alive, so a silent monitor stays silent, and doesn't say so again.
@@ -145,9 +145,11 @@ no reading since 1970-01-01T00:00:00.000Z
   that the value has recovered, and the episode has no end if it hadn't. The alarm is then off until
   a breach of the new limit has lasted.
 - The monitor keeps its latest reading. An earlier one is still refused, and a silence or a gap is
-  timed from it, by the new `max_silence`.
-- A silence that had been reported isn't reported again. The next accepted reading resumes it, or
-  withdraws it if the new limit sees no gap.
+  timed from it. A silence that had been reported isn't reported again.
+- A shorter `max_silence` applies at once. **A longer one, or none, waits** until a reading with a
+  later time has been accepted, and that reading's gap is still judged by the shorter. So a change
+  never hides an outage, but it can report one gap that the new limit would have allowed. After
+  several changes the shortest holds, for `tick` too. Before the first reading, nothing waits.
 - A bad limit is refused as it is by `Monitor.new`, and the old one stays in force. Giving the limit
   that's already in force does nothing, so it's safe to reload your settings on a timer.
 
@@ -209,8 +211,6 @@ And however often a monitor's limit is changed:
 - A change of limit turns the alarm off, even a critical one with no recovery. A breach that only
   lasts `min_duration` across a change isn't reported, and the episodes on either side of a change
   may be less than `min_recovery` apart.
-- An outage that spans a change is no gap if the new limit allows it, even if it had already been
-  too long for the old one.
 - An alarm needn't stand down until a recovered reading shows that the recovery has lasted. So
   wandering can keep it on, and lone critical spikes can keep it critical.
 - The compiler refuses to copy a `Monitor` or finish it twice, but doesn't make you finish it.

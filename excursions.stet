@@ -42,8 +42,7 @@ pub type Event =
   | silent(Reading)
   // A reading has ended the silence.
   | resumed(Gap)
-  // A reading has shown that the silence was no gap after all. Either it was sent late, or a new
-  // limit allows a silence that long.
+  // A reading that was sent late has shown that the silence was no gap after all.
   | withdrawn
 
 // A reading was dated before the one that came ahead of it.
@@ -57,6 +56,9 @@ pub OutOfOrder is Shown {
 // the same episode twice. Call `finish` before dropping one, or its open episode is never closed.
 pub unique type Monitor {
   limit: Limit,
+  // The longest silence that's in force. It's the shortest of any limit since the latest reading's
+  // time, so that a change can't hide an outage that's under way.
+  max_silence: Duration?,
   latest: Reading?,
   candidate: Candidate?,
   // Whether a silence has been reported since the latest reading's time.
@@ -165,7 +167,7 @@ pub fn Monitor.new(limit: Limit) -> Monitor fails BadLimit {
   }
 
   if limit.problem() is some(problem) { fail problem }
-  Monitor { limit, latest: none, candidate: none }
+  Monitor { limit, max_silence: limit.max_silence, latest: none, candidate: none }
 }
 
 // Takes the next reading, and returns what it changed, in order. Readings may share a time, but
@@ -182,7 +184,7 @@ pub fn Monitor.add(edit self, reading: Reading) -> List<Event> fails OutOfOrder 
   // A gap is reported once, ahead of any other event. A silence ends just when a later reading
   // comes.
   spec is_repeat = old @latest?.at == reading.at
-  spec ahead = silence_events(old @limit, old @latest, old @is_silent, reading)
+  spec ahead = silence_events(old @max_silence, old @latest, old @is_silent, reading)
 
   claim if succeeds {
     result.first_items(ahead.size) == ahead
@@ -252,7 +254,7 @@ pub fn Monitor.add(edit self, reading: Reading) -> List<Event> fails OutOfOrder 
 
   // A reading that repeats the latest's time doesn't show that the sensor is alive.
   if @latest is some(latest) and reading.at != latest.at {
-    if @limit.gap_between(latest, reading) is some(gap) {
+    if gap_between(@max_silence, latest, reading) is some(gap) {
       if not @is_silent { events.push(:silent(latest)) }
       events.push(:resumed(gap))
       @candidate = @candidate?.across(gap)
@@ -264,6 +266,7 @@ pub fn Monitor.add(edit self, reading: Reading) -> List<Event> fails OutOfOrder 
     }
 
     @is_silent = false
+    @max_silence = @limit.max_silence
   }
 
   @latest = reading
@@ -291,7 +294,7 @@ pub fn Monitor.add(edit self, reading: Reading) -> List<Event> fails OutOfOrder 
 // Tells the monitor the time, and returns `:silent` if that shows a new silence. The time isn't
 // kept, so a stored reading from before it is still accepted.
 pub fn Monitor.tick(edit self, now: Moment) -> List<Event> {
-  claim if not old @is_silent and @latest is some(last) and is_gap(@limit, last.at, now) {
+  claim if not old @is_silent and @latest is some(last) and is_gap(@max_silence, last.at, now) {
     result == [:silent(last)] and @silent_since() == last
   } else {
     result.is_empty() and identical(self, old self)
@@ -301,14 +304,15 @@ pub fn Monitor.tick(edit self, now: Moment) -> List<Event> {
   claim @limit == old @limit and @readings == old @readings and @latest == old @latest
 
   latest = @latest else return []
-  if @is_silent or not @limit.is_overdue(latest, now) { return [] }
+  if @is_silent or not is_overdue(@max_silence, latest, now) { return [] }
   @is_silent = true
   [:silent(latest)]
 }
 
 // Judges later readings by a new limit. An open episode belongs to the old one, so it's returned as
-// `:closed`, as it stands. The latest reading and any reported silence are kept. A bad limit is
-// refused as it is by `new`, and changes nothing, and nor does the limit that's already in force.
+// `:closed`, as it stands. The latest reading and any reported silence are kept, and a longer
+// `max_silence` waits until a later reading has come. A bad limit is refused as it is by `new`, and
+// changes nothing, and nor does the limit that's already in force.
 pub fn Monitor.change_limit(edit self, limit: Limit) -> List<Event> fails BadLimit {
   claim succeeds == is_sound(limit)
   claim if fails BadLimit(fault) { has_fault(limit, fault) }
@@ -344,6 +348,12 @@ pub fn Monitor.change_limit(edit self, limit: Limit) -> List<Event> fails BadLim
 
   // Starting afresh here would hide every breach from a caller that keeps reloading its settings.
   if limit == @limit { return [] }
+
+  @max_silence = if @latest is none {
+    limit.max_silence
+  } else {
+    shorter_silence(@max_silence, limit.max_silence)
+  }
 
   open = @current()
   @limit = limit

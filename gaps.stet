@@ -22,19 +22,24 @@ pub fn find_gaps(limit: Limit, readings: [Reading]) -> List<Gap> fails BadLimit 
     invariant in_time_order(readings.first_items(i))
       and gaps == gaps_of(limit, readings.first_items(i))
 
-    if limit.gap_between(readings[i - 1], readings[i]) is some(gap) { gaps.push(gap) }
+    if gap_between(limit.max_silence, readings[i - 1], readings[i]) is some(gap) { gaps.push(gap) }
   }
 
   gaps
 }
 
 // Returns the gap between a reading and the next, if there is one.
-fn Limit.gap_between(self, before: Reading, after: Reading) -> Gap? fails OutOfOrder {
+fn gap_between(max_silence: Duration?, before: Reading, after: Reading) -> Gap? fails OutOfOrder {
   if after.at < before.at { fail OutOfOrder { at: after.at, previous: before.at } }
-  if @is_overdue(before, after.at) { Gap { before, after } } else { none }
+  if is_overdue(max_silence, before, after.at) { Gap { before, after } } else { none }
 }
 
 // Whether more than the longest silence has passed since a reading.
-fn Limit.is_overdue(self, latest: Reading, now: Moment) -> Bool {
-  @max_silence is some(longest) and now - latest.at > longest
+fn is_overdue(max_silence: Duration?, latest: Reading, now: Moment) -> Bool {
+  max_silence is some(longest) and now - latest.at > longest
+}
+
+// Returns the shorter of two longest silences, where none allows any silence.
+fn shorter_silence(a: Duration?, b: Duration?) -> Duration? {
+  if (a, b) is (some(x), some(y)) { min(x, y) } else { a else b }
 }

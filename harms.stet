@@ -42,7 +42,7 @@ spec fn has_lasting_recovery(limit: Limit, level: Level, run: [Reading]) -> Bool
 }
 
 spec fn has_gap(limit: Limit, run: [Reading]) -> Bool {
-  any i in 1..run.size { is_gap(limit, run[i - 1].at, run[i].at) }
+  any i in 1..run.size { is_gap(limit.max_silence, run[i - 1].at, run[i].at) }
 }
 
 // Whether one of the readings breached the level, and none has recovered since.

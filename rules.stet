@@ -17,12 +17,12 @@ spec fn recovers(side: Side, level: Level, reading: Reading) -> Bool {
 }
 
 // Whether more than the longest silence passes between two times.
-spec fn is_gap(limit: Limit, since: Moment, until: Moment) -> Bool {
-  limit.max_silence is some(longest) and until.micros() - since.micros() > longest.micros()
+spec fn is_gap(max_silence: Duration?, since: Moment, until: Moment) -> Bool {
+  max_silence is some(longest) and until.micros() - since.micros() > longest.micros()
 }
 
 spec fn follows_gap(limit: Limit, readings: [Reading], next: Reading) -> Bool {
-  readings.last() is some(last) and is_gap(limit, last.at, next.at)
+  readings.last() is some(last) and is_gap(limit.max_silence, last.at, next.at)
 }
 
 spec fn is_sound_level(side: Side, level: Level) -> Bool {
@@ -125,8 +125,13 @@ spec fn closed_by(events: [Event]) -> Episode? {
 spec fn is_about_silence(event: Event) -> Bool { event is :silent(_) | :resumed(_) | :withdrawn }
 
 // The events about silence that an accepted reading calls for.
-spec fn silence_events(limit: Limit, latest: Reading?, is_silent: Bool, next: Reading) -> [Event] {
-  if latest is some(before) and is_gap(limit, before.at, next.at) {
+spec fn silence_events(
+  max_silence: Duration?,
+  latest: Reading?,
+  is_silent: Bool,
+  next: Reading,
+) -> [Event] {
+  if latest is some(before) and is_gap(max_silence, before.at, next.at) {
     gap = Gap { before, after: next }
     return if is_silent { [:resumed(gap)] } else { [:silent(before), :resumed(gap)] }
   }
@@ -139,7 +144,11 @@ internal spec fn gaps_of(limit: Limit, readings: [Reading]) -> [Gap] {
   if readings.size < 2 { return [] }
   (before, after) = (readings[readings.size - 2], readings[readings.size - 1])
   earlier = gaps_of(limit, readings[..readings.size - 1])
-  if is_gap(limit, before.at, after.at) { earlier + [Gap { before, after }] } else { earlier }
+  if is_gap(limit.max_silence, before.at, after.at) {
+    earlier + [Gap { before, after }]
+  } else {
+    earlier
+  }
 }
 
 // Whether these are the monitor's limit, the readings that it has accepted under that limit, and

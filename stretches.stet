@@ -28,7 +28,7 @@ spec fn time_in_breach(limit: Limit, level: Level, readings: [Reading]) -> Int? 
   earlier = readings[..readings.size - 1]
   if time_in_breach(limit, level, earlier) is some(so_far)
       and earlier.last() is some(previous)
-      and not is_gap(limit, previous.at, last.at)
+      and not is_gap(limit.max_silence, previous.at, last.at)
       and not shows_recovery(limit, level, earlier, last) {
     if recovery_start(limit.side, level, earlier) is not none { return so_far }
     return so_far + last.at.micros() - previous.at.micros()
@@ -82,7 +82,7 @@ spec fn total_excess(limit: Limit, readings: [Reading]) -> Int {
   if readings.size < 2 { return 0 }
   (held, last) = (readings[readings.size - 2], readings[readings.size - 1])
   so_far = total_excess(limit, readings[..readings.size - 1])
-  if is_gap(limit, held.at, last.at) { return so_far }
+  if is_gap(limit.max_silence, held.at, last.at) { return so_far }
   so_far
     + max(past(limit.side, held.value, limit.warning.trigger), 0)
       * (last.at.micros() - held.at.micros())
@@ -93,7 +93,11 @@ spec fn time_in_gaps(limit: Limit, readings: [Reading]) -> Int {
   if readings.size < 2 { return 0 }
   (since, until) = (readings[readings.size - 2].at, readings[readings.size - 1].at)
   so_far = time_in_gaps(limit, readings[..readings.size - 1])
-  if is_gap(limit, since, until) { so_far + until.micros() - since.micros() } else { so_far }
+  if is_gap(limit.max_silence, since, until) {
+    so_far + until.micros() - since.micros()
+  } else {
+    so_far
+  }
 }
 
 // The same, but only up to the start of a recovery that's under way.

@@ -9,7 +9,11 @@ proof fn gap_time_grows(limit: Limit, readings: [Reading], start: Moment, end: M
 
   claim gap_time_within(limit, readings, start, end)
     == gap_time_within(limit, without_last(readings), start, end)
-      + if is_gap(limit, gap.before.at, gap.after.at) { length_within(gap, start, end) } else { 0 }
+      + if is_gap(limit.max_silence, gap.before.at, gap.after.at) {
+        length_within(gap, start, end)
+      } else {
+        0
+      }
 }
 
 // No gap reaches past the last reading.
