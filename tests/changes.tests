@@ -112,10 +112,10 @@ test "an episode that a change closes in a recovery keeps its end" {
   expect monitor.finish() is none
 }
 
-test "any change forgets a breach that hasn't opened an episode" {
+test "a change to anything but the longest silence forgets a breach that hasn't opened an episode" {
   var monitor = Monitor.new(freezer)
   expect feed(edit monitor, [(0, -15), (14, -15)]) == []
-  expect monitor.change_limit(each(ice_cream, Limit { ..freezer, max_silence: 20m })) == []
+  expect monitor.change_limit(each(ice_cream, Limit { ..freezer, min_recovery: 20m })) == []
   expect feed(edit monitor, [(15, -16), (24, -16), (30, -16)]) == ["30 opened"]
   expect monitor.current()?.start == minute(15) and monitor.current()?.peak == reading(15, -16)
 }
@@ -182,4 +182,34 @@ test "a gap that only the earlier limit sees confirms no breach of the new one" 
   expect feed(edit monitor, [(0, 1), (600, 1), (1200, 1)])
     == ["600 silent (0, 1)", "600 resumed (0, 1) (600, 1)", "1200 opened"]
   expect monitor.current().map(summary) == "600.. warning, peak (600, 1), excess 600"
+}
+
+const slow_freezer = Limit { ..freezer, max_silence: 45m }
+
+test "a breach carries on through a change of only the longest silence" {
+  var monitor = Monitor.new(freezer)
+  expect feed(edit monitor, [(0, -16), (14, -16)]) == []
+  expect monitor.change_limit(slow_freezer) == []
+  expect feed(edit monitor, [(15, -16)]) == ["15 opened"]
+  expect monitor.current().map(summary) == "0.. warning, peak (0, -16), excess 30"
+  expect feed(edit monitor, [(55, -16)]) == []
+  expect monitor.current().map(summary) == "0.. warning, peak (0, -16), excess 110"
+}
+
+test "an alarm stays on through such changes, and no earlier gap is decided again" {
+  var monitor = Monitor.new(freezer)
+  expect feed(edit monitor, [(0, -5), (5, -5)]) == ["5 opened", "5 escalated"]
+  expect monitor.change_limit(slow_freezer) == []
+  expect monitor.severity() == :critical
+  expect feed(edit monitor, [(45, -5), (85, -5)])
+    == ["45 silent (5, -5)", "45 resumed (5, -5) (45, -5)"]
+  expect monitor.change_limit(freezer) == []
+  expect monitor.finish().map(summary) == "0.. critical, peak (0, -5), excess 585, 40 unobserved"
+}
+
+test "a recovery goes on being timed through such a change" {
+  var monitor = Monitor.new(freezer)
+  expect feed(edit monitor, [(0, -16), (15, -16), (20, -22)]) == ["15 opened"]
+  expect monitor.change_limit(each(slow_freezer, Limit { ..freezer, max_silence: none })) == []
+  expect feed(edit monitor, [(30, -22)]) == ["30 closed 0..20 warning, peak (0, -16), excess 40"]
 }
