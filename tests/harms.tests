@@ -91,3 +91,28 @@ test "an outage is reported just if it's too long for a limit that was in force 
     }
   }
 }
+
+test "a longer silence that's taken back at once changes no later answer" (
+  steps: List<(Call, Pick)>,
+) {
+  var steady = User.new(), restless = User.new()
+  for (call, longer) in steps {
+    limit = restless.limit
+    max_silence = limit.max_silence.map(longest => longest + waits[longer])
+    expect restless.monitor.change_limit(Limit { ..limit, max_silence }) == []
+    expect restless.monitor.change_limit(limit) == []
+    expect restless.make(call) == steady.make(call)
+    expect restless.monitor.current() == steady.monitor.current()
+  }
+}
+
+test "no change of only the longest silence touches the alarm or the open episode" (
+  calls: List<Call>,
+  silence: Pick,
+) {
+  var user = User.new()
+  for call in calls { _ = user.make(call) }
+  (episode, severity) = (user.monitor.current(), user.monitor.severity())
+  expect user.monitor.change_limit(Limit { ..user.limit, max_silence: silences[silence] }) == []
+  expect user.monitor.current() == episode and user.monitor.severity() == severity
+}

@@ -177,7 +177,7 @@ type Follower {
   // Each longest silence that has been in force since the latest reading's time.
   silences: List<Duration?>,
   readings: List<Entry> = [],
-  // How many of those came before the limit was given.
+  // How many of those came before the limit's levels were given.
   earlier: Size = 0,
   // The episodes that have been closed since then.
   closed: List<Episode> = [],
@@ -238,22 +238,24 @@ fn Follower.add(edit self, reading: Reading) {
   @expect_state()
 }
 
-// Expects the old limit's episodes to end up as those of a series that stopped here.
+// Expects the old limit's episodes to end up as those of a series that stopped here, unless no more
+// than the longest silence has changed.
 fn Follower.change_limit(edit self, limit: Limit) {
   events = @monitor.change_limit(limit)
   if @readings.is_empty() { @silences.clear() }
   @silences.push(limit.max_silence)
-  if limit == @limit {
+  if (limit.side, limit.warning, limit.critical, limit.min_recovery)
+      == (@limit.side, @limit.warning, @limit.critical, @limit.min_recovery) {
     expect events == []
   } else {
     unclosed = model_episodes(@limit, @readings[@earlier..])[@closed.size..]
     expect events == unclosed.map(episode => Event.closed(episode))
-    @limit = limit
     @earlier = @readings.size
     @closed = []
     @severity = none
   }
 
+  @limit = limit
   @expect_state()
 }
 
@@ -346,7 +348,17 @@ test "it agrees with the model whatever times it's told" (
   }
 }
 
-type Step = add(Small, Height) | tick(Offset) | late_reading | bad_limit | same_limit
+type Step =
+  | add(Small, Height)
+  | tick(Offset)
+  | late_reading
+  | bad_limit
+  | same_limit
+  | new_silence(Small)
+
+fn with_silence(limit: Limit, seconds: Small) -> Limit {
+  Limit { ..limit, max_silence: if seconds > 0 { seconds * 1s } else { none } }
+}
 
 test "it agrees with the model however its limit is changed" (
   first: Setup,
@@ -354,7 +366,7 @@ test "it agrees with the model however its limit is changed" (
 ) {
   var follower = Follower.new(first.limit()), at = Moment.epoch()
   for (setup, silence, steps) in phases {
-    limit = Limit { ..setup.limit(), max_silence: if silence > 0 { silence * 1s } else { none } }
+    limit = with_silence(setup.limit(), silence)
     follower.change_limit(limit)
     for step in steps {
       match step {
@@ -370,7 +382,8 @@ test "it agrees with the model however its limit is changed" (
           bad = Limit { ..first.limit(), max_silence: 0s }
           expect follower.monitor.change_limit(bad) fails :silence_not_positive
         }
-        :same_limit => follower.change_limit(limit)
+        :same_limit => follower.change_limit(follower.limit)
+        :new_silence(seconds) => follower.change_limit(with_silence(limit, seconds))
       }
     }
 
