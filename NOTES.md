@@ -3,20 +3,9 @@ The examples are (minute, °C). The warning is above -18 for 10 minutes, and rec
 is above -10 for 5 minutes, and recovers at -12. A recovery has to last 10 minutes. There's no
 longest silence unless one is given.
 
-## Open questions about the spec
-- **What becomes of an episode that's open when the limit is changed?** The ticket doesn't say. Here
-  the change closes it as it stands, as `finish` would, since a peak, a level and an excess mean
-  nothing across two limits. So after (0, -16) (10, -16), a change reports `:closed` with no end,
-  and the alarm is off until a breach of the new limit has lasted, even if the room is still warm.
-- **Should a breach carry on if the change leaves its level alone?** Here any difference is a new
-  limit, even in the longest silence alone. So (0, -16) (9, -16), such a change, and (10, -16)
-  (19, -16) is no episode.
-- **Is it a change to give a monitor the limit that it already has?** Here it does nothing, so
-  (0, -16), the same limit, and (10, -16) opens an episode from 0. Otherwise a caller that reloads
-  its settings on a timer would miss every breach, against rule 5.
-
 ## Rules that must always hold
 A breach, a recovery and an episode each belong to one limit, and to the readings given under it.
+For that, a limit with another longest silence is still the same limit.
 1. Episodes for one limit never overlap.
 2. Each episode is opened once and closed exactly once, at the latest by `finish`.
 3. An episode is dated from its first breaching reading, and not from when it was confirmed.
@@ -33,6 +22,8 @@ A breach, a recovery and an episode each belong to one limit, and to the reading
     level or its gaps.
 12. No reading's value is judged by a limit that was given after it.
 13. A refused limit changes nothing.
+14. A change of only the longest silence never itself closes an episode, lowers an alarm or restarts
+    a breach's count. Whether there was a gap between earlier readings is never decided again.
 
 ## Other rules that a user would notice
 - Only a breaching reading confirms a breach, since one noisy reading mustn't be an episode. So
@@ -69,8 +60,13 @@ A breach, a recovery and an episode each belong to one limit, and to the reading
   isn't silent, however old that reading is, until it's told the time again.
 - Finishing a silent monitor reports no gap, and adds no unobserved time, since a gap takes two
   readings.
-- A change of limit forgets a breach that hasn't opened an episode. The latest reading starts no
-  breach under the new limit, and the time from it to the next adds no excess under either.
+- A change to anything but the longest silence closes an open episode and starts afresh, since a
+  peak, a level and an excess mean nothing across two limits. The alarm is then off until a breach
+  of the new limit has lasted, even if the room is still warm.
+- Such a change forgets a breach that hasn't opened an episode. The latest reading starts no breach
+  under the new limit, and the time from it to the next adds no excess under either.
+- Giving a monitor the limit that it already has does nothing, so a caller may reload its settings
+  on a timer. That doesn't end a longer silence's wait.
 - An episode that a change closes runs no further than the latest reading, even if it has no end.
   The next may start sooner than `min_recovery` after it.
 - A monitor keeps its latest reading through a change. An earlier one is still refused, and a

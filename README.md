@@ -44,7 +44,7 @@ and memory. For a range with two sides, such as 2 to 8 °C, use one limit `:abov
 | `Monitor.new(limit)` | Starts a series. |
 | `monitor.add(reading)` | Returns what changed: first `:silent`, `:resumed` or `:withdrawn`, and then `:opened`, `:escalated`, `:eased` or `:closed`, each with its episode. |
 | `monitor.tick(now)` | Tells it the time, and returns `:silent` if that shows a new silence. |
-| `monitor.change_limit(limit)` | Judges later readings by a new limit, and returns `:closed` if an episode was open. |
+| `monitor.change_limit(limit)` | Judges later readings by a new limit, and returns `:closed` if that closes an episode. |
 | `monitor.silent_since()` | Returns the reading that it has been silent since, or none if it isn't silent. |
 | `monitor.current()` | Returns the open episode so far, if there is one. |
 | `monitor.severity()` | Returns the level that it's at now. |
@@ -139,11 +139,13 @@ closed, with a peak of -16.000000
 no reading since 1970-01-01T00:00:00.000Z
 ```
 
-- Only later readings are judged by the new limit. The latest one starts no breach of it, and a
+- A change of only `max_silence` reports nothing. An open episode, its level, and any breach or
+  recovery that's being timed carry on, and no earlier gap is decided again.
+- **Any other change closes an open episode** as it stands, as `finish` would. So `:closed` needn't
+  mean that the value has recovered, and the episode has no end if it hadn't. The alarm is then off
+  until a breach of the new limit has lasted.
+- Only later readings are judged by such a limit. The latest one starts no breach of it, and a
   breach that hadn't opened an episode is forgotten.
-- **The change closes an open episode** as it stands, as `finish` would. So `:closed` needn't mean
-  that the value has recovered, and the episode has no end if it hadn't. The alarm is then off until
-  a breach of the new limit has lasted.
 - The monitor keeps its latest reading. An earlier one is still refused, and a silence or a gap is
   timed from it. A silence that had been reported isn't reported again.
 - A shorter `max_silence` applies at once. **A longer one, or none, waits** until a reading with a

@@ -309,21 +309,26 @@ pub fn Monitor.tick(edit self, now: Moment) -> List<Event> {
   [:silent(latest)]
 }
 
-// Judges later readings by a new limit. An open episode belongs to the old one, so it's returned as
-// `:closed`, as it stands. The latest reading and any reported silence are kept, and a longer
-// `max_silence` waits until a later reading has come. A bad limit is refused as it is by `new`, and
-// changes nothing, and nor does the limit that's already in force.
+// Judges later readings by a new limit. If more than `max_silence` differs, an open episode belongs
+// to the old one, so it's returned as `:closed`, as it stands. The latest reading and any reported
+// silence are kept, and a longer `max_silence` waits until a later reading has come. A bad limit is
+// refused as it is by `new`, and changes nothing, and nor does the limit that's already in force.
 pub fn Monitor.change_limit(edit self, limit: Limit) -> List<Event> fails BadLimit {
+  spec starts_afresh = levels_of(limit) != levels_of(old @limit)
+
   claim succeeds == is_sound(limit)
   claim if fails BadLimit(fault) { has_fault(limit, fault) }
-  claim if fails or limit == old @limit {
-    identical(self, old self)
-  } else {
-    @has_accepted(limit, [], old @latest) and @is_silent == old @is_silent
+  claim if fails or limit == old @limit { identical(self, old self) }
+  claim if succeeds {
+    if starts_afresh {
+      @has_accepted(limit, [], old @latest) and @is_silent == old @is_silent
+    } else {
+      identical(self, Monitor { ..old self, limit, max_silence: @max_silence })
+    }
   }
 
   claim if succeeds {
-    if limit != old @limit and (old self).current() is some(episode) {
+    if starts_afresh and (old self).current() is some(episode) {
       result == [:closed(episode)]
     } else {
       result.is_empty()
@@ -346,17 +351,18 @@ pub fn Monitor.change_limit(edit self, limit: Limit) -> List<Event> fails BadLim
 
   if limit.problem() is some(problem) { fail problem }
 
-  // Starting afresh here would hide every breach from a caller that keeps reloading its settings.
-  if limit == @limit { return [] }
-
+  keeps_levels = limit == Limit { ..@limit, max_silence: limit.max_silence }
+  open = @current()
+  @limit = limit
   @max_silence = if @latest is none {
     limit.max_silence
   } else {
     shorter_silence(@max_silence, limit.max_silence)
   }
 
-  open = @current()
-  @limit = limit
+  // Starting afresh here would turn off an alarm, or hide a breach, of levels that still hold.
+  if keeps_levels { return [] }
+
   @candidate = none
   @readings = proof_only([])
   if open is some(episode) { [:closed(episode)] } else { [] }

@@ -25,6 +25,9 @@ spec fn follows_gap(limit: Limit, readings: [Reading], next: Reading) -> Bool {
   readings.last() is some(last) and is_gap(limit.max_silence, last.at, next.at)
 }
 
+// All of a limit but its longest silence.
+internal spec fn levels_of(limit: Limit) -> Limit { Limit { ..limit, max_silence: none } }
+
 spec fn is_sound_level(side: Side, level: Level) -> Bool {
   past(side, level.trigger, level.recovery) >= 0 and level.min_duration >= 0s
 }
