@@ -1,5 +1,5 @@
 // Episodes in a caller's own JSON.
-import excursions { Episode, Reading, find_episodes }
+import excursions { Episode, Event, Excess, Gap, Reading, find_episodes }
 import json { Json }
 import ./helpers { freezer, minute, reading }
 
@@ -11,4 +11,35 @@ test "an episode's unobserved time is written exactly, in seconds, and it reads 
   text = json.encode(report)
   expect report.episodes.size == 1 and text.contains(`"unobserved":5100.000001}`)
   expect json.decode<Report>(text) == report
+}
+
+// This stops compiling if a result gets a part that JSON has no form for.
+data Results is Json { episodes: List<Episode>, events: List<Event>, gaps: List<Gap> }
+
+test "whatever the package returns reads back equal from a caller's record" (results: Results) {
+  expect json.decode_strict<Results>(json.encode(results)) == results
+}
+
+test "an episode that was written with no unobserved time still opens" {
+  text = `{"episodes":[{"start":"1970-01-01T00:00:00.000Z","end":"1970-01-01T00:05:00.000Z",`
+    + `"peak":{"at":"1970-01-01T00:00:00.000Z","value":-16.000000},"worst":"warning",`
+    + `"excess":{"units":"600000000000000"}}]}`
+  excess = Excess { units: 600_000_000_000_000 }
+  expect json.decode<Report>(text).episodes == [
+    Episode { start: minute(0), end: minute(5), peak: reading(0, -16), worst: :warning, excess },
+  ]
+}
+
+// Neither of these would compile if it were a `time.Seconds`.
+fn by_start(episodes: [Episode]) -> Map<Moment, Duration> {
+  unobserved = Map.of(episodes, episode => (episode.start, episode.unobserved))
+  unobserved
+}
+
+fn halve(edit length: Duration) { length /= 2 }
+
+test "the unobserved time is a plain Duration to a caller" {
+  var episodes = find_episodes(freezer, [reading(0, -16), reading(15, -16), reading(95, -16)])
+  halve(edit episodes[0].unobserved)
+  expect by_start(episodes).get(minute(0)) == 40m
 }
