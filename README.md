@@ -59,6 +59,11 @@ A `Value` is an exact decimal with six places, up to about ±9 trillion. Make on
 `Value.read(text)` or `Value.from_float(x, :half_even)`, which return none for what doesn't fit, such
 as NaN. `from_float` rounds to six places, but `read` returns none if it would have to round.
 
+Episodes, gaps and events can go in your own `is Json` records, but limits can't. An episode's
+`unobserved` is a `Duration`, which is written exactly, in seconds. If your record says `is_saved`
+and was accepted before episodes had that field, `stet check` asks you to confirm once, by
+`stet accept … :same`, that old data reads as it did. It does.
+
 ## How readings become episodes
 - A reading is *breaching* if it's beyond the trigger, *recovered* if it's at the recovery level or
   better, and otherwise *wandering*. Wandering continues the breach or recovery that came before it.

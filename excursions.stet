@@ -4,7 +4,11 @@ pub module
 
 must only panic explicitly
 
-part limits, breaches, candidates, excess, gaps, rules, stretches, harms
+import format
+import json { Json }
+import time
+
+part limits, breaches, candidates, excess, gaps, episode_json, rules, stretches, harms
 part proofs/series, proofs/splitting, proofs/runs, proofs/missed, proofs/warranted, proofs/alarms
 part proofs/unobserved
 
