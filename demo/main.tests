@@ -15,7 +15,8 @@ test "the freezer's morning has two episodes, and a third in which the sensor di
     "10:50 no reading since 10:30",
     "11:00 readings are back, after a gap from 10:30",
     "11:25 no reading since 11:05",
-    "unfinished: 10:15 to now, warning, peak -14, 45.0 degree-minutes, 30 minutes unobserved",
+    "unfinished: 10:15 to 11:05 (not recovered), warning, peak -14, 45.0 degree-minutes, "
+      + "30 minutes unobserved",
   ]
 }
 

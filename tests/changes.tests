@@ -1,5 +1,5 @@
 // Giving a running monitor a new limit, as a user sees it.
-import excursions { BadLimit, Limit, Monitor, OutOfOrder }
+import excursions { BadLimit, Episode, Limit, Monitor, OutOfOrder }
 import ./helpers { chiller, feed, freezer, ice_cream, minute, reading, summary }
 
 test "a tighter limit judges only the readings that come after it" {
@@ -212,4 +212,22 @@ test "a recovery goes on being timed through such a change" {
   expect feed(edit monitor, [(0, -16), (15, -16), (20, -22)]) == ["15 opened"]
   expect monitor.change_limit(each(slow_freezer, Limit { ..freezer, max_silence: none })) == []
   expect feed(edit monitor, [(30, -22)]) == ["30 closed 0..20 warning, peak (0, -16), excess 40"]
+}
+
+fn extent(episode: Episode) -> (Moment, Moment?, Moment) {
+  (episode.start, episode.end, episode.runs_to())
+}
+
+test "an episode runs to its end, or to its latest reading while it has none" {
+  var monitor = Monitor.new(freezer)
+  expect feed(edit monitor, [(0, -16), (15, -16)]) == ["15 opened"]
+  [:closed(first)] = monitor.change_limit(ice_cream) else panic("it didn't close the episode")
+  expect extent(first) == (minute(0), none, minute(15))
+  expect monitor.change_limit(freezer) == []
+  expect feed(edit monitor, [(20, -16), (35, -16)]) == ["35 opened"]
+  expect monitor.current().map(extent) == (minute(20), none, minute(35))
+  expect feed(edit monitor, [(38, -19)]) == []
+  expect monitor.current().map(extent) == (minute(20), none, minute(38))
+  expect feed(edit monitor, [(40, -22), (45, -22)]) == []
+  expect monitor.current().map(extent) == (minute(20), minute(40), minute(40))
 }
