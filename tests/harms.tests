@@ -1,6 +1,6 @@
 // What must never happen to a user, whatever calls they make. These use nothing of the model, so
 // they don't share its mistakes.
-import excursions { Event, Gap, Limit, Monitor, Reading, Value }
+import excursions { Episode, Event, Gap, Limit, Monitor, Reading, Value }
 import ./helpers { chiller, freezer, ice_cream, minute }
 
 // Each of these picks from a few choices, so that calls often meet at a time or at a limit.
@@ -115,4 +115,22 @@ test "no change of only the longest silence touches the alarm or the open episod
   (episode, severity) = (user.monitor.current(), user.monitor.severity())
   expect user.monitor.change_limit(Limit { ..user.limit, max_silence: silences[silence] }) == []
   expect user.monitor.current() == episode and user.monitor.severity() == severity
+}
+
+test "each episode says how far it runs, and none starts before the one ahead of it has run" (
+  calls: List<Call>,
+) {
+  var user = User.new(), ahead: Episode? = none
+  for call in calls {
+    for event in user.make(call) {
+      if event is :opened(episode) | :escalated(episode) | :eased(episode) | :closed(episode) {
+        expect episode.runs_to() == (episode.end else user.now())
+        expect episode.start <= episode.peak.at <= episode.runs_to()
+        if ahead is some(earlier) { expect earlier.runs_to() <= episode.start }
+        if event is :closed(_) { ahead = episode }
+      }
+    }
+
+    if user.monitor.current() is some(open) { expect open.runs_to() == (open.end else user.now()) }
+  }
 }
