@@ -6,7 +6,8 @@ longest silence unless one is given.
 ## Rules that must always hold
 A breach, a recovery and an episode each belong to one limit, and to the readings given under it.
 For that, a limit with another longest silence is still the same limit.
-1. Episodes for one limit never overlap.
+1. Episodes never overlap: none starts before the time that the one ahead of it runs to, even across
+   a change of limit.
 2. Each episode is opened once and closed exactly once, at the latest by `finish`.
 3. An episode is dated from its first breaching reading, and not from when it was confirmed.
 4. Wandering between the trigger level and the recovery level never opens or closes an episode.
@@ -67,8 +68,7 @@ For that, a limit with another longest silence is still the same limit.
   under the new limit, and the time from it to the next adds no excess under either.
 - Giving a monitor the limit that it already has does nothing, so a caller may reload its settings
   on a timer. That doesn't end a longer silence's wait.
-- An episode that a change closes runs no further than the latest reading, even if it has no end.
-  The next may start sooner than `min_recovery` after it.
+- After an episode that a change closes, the next may start sooner than `min_recovery`.
 - A monitor keeps its latest reading through a change. An earlier one is still refused, and a
   silence or a gap is timed from it, by the shortest longest silence of any limit since its time.
 - A gap that only an earlier limit sees is a gap for the new limit's episodes too. So it forgets a

@@ -18,13 +18,13 @@ const freezer = Limit {
 }
 
 fn main() {
-  values: List<Value> = [-21, -17, -18.5, -16, -15, -20.5, -17, -21, -21, -21]
+  values: List<Value> = [-21, -17, -18.5, -16, -15, -20.5, -17, -21, -21, -21, -16, -12, -14, -17]
   var readings = List<Reading>()
   for i, value in values { readings.push(Reading { at: Moment.epoch() + i * 5m, value }) }
 
   for episode in find_episodes(freezer, readings) {
-    end = episode.end.map(at => "{at}") else "now"
-    Console.print("{episode.worst} from {episode.start} to {end}")
+    note = if episode.end is none { " (not recovered)" } else { "" }
+    Console.print("{episode.worst} from {episode.start} to {episode.runs_to()}{note}")
     Console.print("peak {episode.peak.value}, {episode.excess.to_float(1m)} degree-minutes")
   }
 }
@@ -32,6 +32,8 @@ fn main() {
 ```text
 warning from 1970-01-01T00:05:00.000Z to 1970-01-01T00:35:00.000Z
 peak -15.000000, 35 degree-minutes
+warning from 1970-01-01T00:50:00.000Z to 1970-01-01T01:05:00.000Z (not recovered)
+peak -12.000000, 60 degree-minutes
 ```
 
 For live readings use a `Monitor`, as [demo/main.stet](demo/main.stet) does. It takes constant time
@@ -49,6 +51,7 @@ and memory. For a range with two sides, such as 2 to 8 °C, use one limit `:abov
 | `monitor.current()` | Returns the open episode so far, if there is one. |
 | `monitor.severity()` | Returns the level that it's at now. |
 | `monitor.finish()` | Ends the series, and closes and returns the episode that's still open, if any. |
+| `episode.runs_to()` | Returns its end, or its latest reading's time while it has no end. |
 
 A limit fails with `BadLimit` if its levels aren't nested, a duration is negative, or `max_silence`
 is zero or less. A reading that goes back in time fails with `OutOfOrder`. Neither changes anything,
@@ -60,9 +63,10 @@ A `Value` is an exact decimal with six places, up to about ±9 trillion. Make on
 as NaN. `from_float` rounds to six places, but `read` returns none if it would have to round.
 
 Episodes, gaps and events can go in your own `is Json` records, but limits can't. An episode's
-`unobserved` is a `Duration`, which is written exactly, in seconds. If your record says `is_saved`
-and was accepted before episodes had that field, `stet check` asks you to confirm once, by
-`stet accept … :same`, that old data reads as it did. It does.
+`unobserved` is a `Duration`, which is written exactly, in seconds. An episode with no end has the
+time that it runs to as `latest_at`, and one that was saved without that runs to its peak. If your
+record says `is_saved`, and was accepted before episodes had an `unobserved`, `stet check` asks you
+to confirm once, by `stet accept … :same`, that old data reads as it did. It does.
 
 ## How readings become episodes
 - A reading is *breaching* if it's beyond the trigger, *recovered* if it's at the recovery level or
@@ -70,7 +74,8 @@ and was accepted before episodes had that field, `stet check` asks you to confir
 - An episode **opens** at a breaching reading, once the time in breach has reached `min_duration`.
   Brief recoveries pause that count. The **start** is the first breaching reading's time.
 - It **closes** at the first breaching or recovered reading that shows a recovery to have lasted
-  `min_recovery`. The **end** is when that recovery began. It's none if the readings stop in breach.
+  `min_recovery`. The **end** is when that recovery began. It's none if no recovery was seen, which
+  needn't mean that the episode is still going on. So report the time that it **runs to**.
 - The critical level is timed in the same way, by its own trigger, recovery and `min_duration`. Once
   it's confirmed, the **worst** level is critical, and the episode opens if it hadn't yet. It has
   **escalated**, and **eases** at a reading that's back at the critical recovery level, once that
@@ -123,13 +128,17 @@ const ice_cream = Limit {
 fn main() {
   var monitor = Monitor.new(freezer)
   var events = monitor.add(Reading { at: Moment.epoch(), value: -16 })
+  events += monitor.add(Reading { at: Moment.epoch() + 5m, value: -17 })
   events += monitor.change_limit(ice_cream)  // Handle its events as you do a reading's.
-  events += monitor.tick(Moment.epoch() + 21m)
+  events += monitor.tick(Moment.epoch() + 26m)
 
   for event in events {
     match event {
       :opened(episode) => Console.print("too warm since {episode.start}")
-      :closed(episode) => Console.print("closed, with a peak of {episode.peak.value}")
+      :closed(episode) => {
+        note = if episode.end is none { " (not recovered)" } else { "" }
+        Console.print("closed, having run to {episode.runs_to()}{note}")
+      }
       :silent(latest) => Console.print("no reading since {latest.at}")
       :escalated(_) | :eased(_) | :resumed(_) | :withdrawn => {}
     }
@@ -140,8 +149,8 @@ fn main() {
 ```
 ```text
 too warm since 1970-01-01T00:00:00.000Z
-closed, with a peak of -16.000000
-no reading since 1970-01-01T00:00:00.000Z
+closed, having run to 1970-01-01T00:05:00.000Z (not recovered)
+no reading since 1970-01-01T00:05:00.000Z
 ```
 
 - A change of only `max_silence` reports nothing. An open episode, its level, and any breach or

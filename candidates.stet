@@ -55,7 +55,7 @@ fn Candidate.severity(self) -> Severity? {
   if @warning.is_confirmed or @worst == :critical { :warning } else { none }
 }
 
-fn Candidate.episode(self) -> Episode? {
+fn Candidate.episode(self, latest_at: Moment) -> Episode? {
   if @severity() is none { return none }
   Episode {
     start: @warning.start,
@@ -64,5 +64,6 @@ fn Candidate.episode(self) -> Episode? {
     worst: @worst,
     excess: @excess,
     unobserved: @unobserved,
+    latest_at: if @warning.recovered_at is none { latest_at } else { none },
   }
 }

@@ -11,17 +11,18 @@ data EpisodeJson is Json {
   worst: Severity,
   excess: Excess,
   unobserved: time.Seconds = 0s,
+  latest_at: Moment? = none,
 }
 
 pub Episode is Json {
   fn put_to(self, edit out: json.Out, depth: format.Levels) {
-    Episode { start, end, peak, worst, excess, unobserved } = self
-    EpisodeJson { start, end, peak, worst, excess, unobserved }.put_to(edit out, depth)
+    Episode { start, end, peak, worst, excess, unobserved, latest_at } = self
+    EpisodeJson { start, end, peak, worst, excess, unobserved, latest_at }.put_to(edit out, depth)
   }
 
   fn get_from<I: format.Reader of json.In>(edit input: I, depth: format.Levels) -> Episode? {
-    EpisodeJson { start, end, peak, worst, excess, unobserved } =
+    EpisodeJson { start, end, peak, worst, excess, unobserved, latest_at } =
       try EpisodeJson.get_from(edit input, depth)
-    Episode { start, end, peak, worst, excess, unobserved }
+    Episode { start, end, peak, worst, excess, unobserved, latest_at }
   }
 }

@@ -32,7 +32,13 @@ pub data Episode {
   // The total length of the gaps between its start and its end, or its latest reading while it has
   // no end.
   unobserved: Duration = 0s,
+  // The time of its latest reading, while it has no end. Read it by `runs_to`.
+  latest_at: Moment? = none,
 }
+
+// Returns the episode's end, or its latest reading's time while it has no end. One that was saved
+// with neither is only known to have run to its peak.
+pub fn Episode.runs_to(self) -> Moment { @end else @latest_at else @peak.at }
 
 // What a reading, the time or a new limit changed. An episode is given as of the latest reading.
 // An episode has escalated when it becomes critical, even as it opens, and has eased when it goes
@@ -277,7 +283,10 @@ pub fn Monitor.add(edit self, reading: Reading) -> List<Event> fails OutOfOrder 
   @readings = proof_only(@readings + [reading])
   zone = @limit.warning.zone(@limit.side, reading.value)
   if @candidate?.warning.ending(zone, reading.at, @limit.min_recovery) is some(end) {
-    if @candidate?.episode() is some(episode) { events.push(:closed(Episode { ..episode, end })) }
+    if @candidate?.episode(reading.at) is some(episode) {
+      events.push(:closed(Episode { ..episode, end, latest_at: none }))
+    }
+
     @candidate = none
   }
 
@@ -386,7 +395,7 @@ pub fn Monitor.current(self) -> Episode? {
   claim (result is not none) == is_episode(@limit, @stretch())
   claim if result is some(episode) { describes(@limit, episode, @stretch()) }
 
-  (try @candidate).episode()
+  (try @candidate).episode((try @latest).at)
 }
 
 // Returns the level that the open episode is at now, or none if no episode is open.

@@ -25,7 +25,7 @@ const temperatures: List<List<Value?>> = [
 fn clock(at: Moment) -> Text { "{at}"[11..16] }
 
 fn summary(episode: Episode) -> Text {
-  end = episode.end.map(clock) else "now"
+  end = clock(episode.runs_to()) + if episode.end is none { " (not recovered)" } else { "" }
   peak = episode.peak.value.text().without_trailing_zeros()
   excess = episode.excess.to_float(1m).to_fixed(1)
   text = "{clock(episode.start)} to {end}, {episode.worst}, peak {peak}, {excess} degree-minutes"

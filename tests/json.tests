@@ -1,4 +1,6 @@
-// Episodes in a caller's own JSON.
+// Episodes in a caller's own JSON, and in what a caller saved with an earlier version.
+import bytes { Bytes }
+import codec
 import excursions { Episode, Event, Excess, Gap, Reading, find_episodes }
 import json { Json }
 import ./helpers { freezer, minute, reading }
@@ -28,6 +30,22 @@ test "an episode that was written with no unobserved time still opens" {
   expect json.decode<Report>(text).episodes == [
     Episode { start: minute(0), end: minute(5), peak: reading(0, -16), worst: :warning, excess },
   ]
+}
+
+data Archive is Bytes { the_episodes: List<Episode> }
+
+test "an episode that was saved with no end and no latest time opens, and runs to its peak" {
+  text = `{"episodes":[{"start":"1970-01-01T00:10:00.000Z",`
+    + `"peak":{"at":"1970-01-01T00:15:00.000Z","value":-15.000000},"worst":"warning",`
+    + `"excess":{"units":"1500000000000000"}}]}`
+  expect json.decode<Report>(text).episodes.map(episode => episode.runs_to()) == [minute(15)]
+
+  // This has an episode from 0 to 5, and then that one.
+  hex = "81b3e3a206241f0d2cf4611aad23e25ee41b00a3e11182ad429491003aff23f400c0ce6b0081846d1e0080dd62"
+    + "b22102e082ad4294911b00e9a4353abfe1e41b0046c323c0ce6b0081846d1e00c029f73d5405"
+  saved = codec.from_hex(hex) else panic("that's hex")
+  archive = bytes.try_decode<Archive>(saved) else panic("it didn't open")
+  expect archive.the_episodes.map(episode => episode.runs_to()) == [minute(5), minute(15)]
 }
 
 // Neither of these would compile if it were a `time.Seconds`.

@@ -111,6 +111,7 @@ fn part_episodes(limit: Limit, readings: [Entry]) -> List<Episode> {
       worst: if is_critical { :critical } else { :warning },
       excess: Excess { units },
       unobserved,
+      latest_at: if stop == readings.size { readings[stop - 1].at } else { none },
     })
   }
 
