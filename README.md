@@ -175,8 +175,8 @@ For every series under any one limit:
 - If you call `finish`, each episode is opened once and closed exactly once (proved.stet).
 - A wandering reading never opens or closes an episode, though its time counts toward doing so.
 - The episodes are exactly those that the rules above define (stretches.stet), each with the right
-  start, end, peak, worst level, excess and unobserved time. That holds for `find_episodes` and for
-  a `Monitor`.
+  start, end, peak, worst level, excess, unobserved time and time that it runs to. That holds for
+  `find_episodes` and for a `Monitor`.
 - `severity()` is the level that those rules define, and the events report each change of it once.
   Only a critical reading escalates, and only one that's back at the critical recovery level eases.
 - `find_gaps` lists every gap and nothing else, and a monitor reports just those as resumed, once
@@ -207,35 +207,40 @@ breaching reading to another, with no gap and only brief recoveries between, and
   level has lasted.
 
 And however often a monitor's limit is changed:
-- What's said above of episodes and levels holds from each change to the next.
-- No reading's value is judged by a later limit. After a change, the episodes and the level are
-  those of a new monitor that's given only the readings accepted since (proved.stet).
+- What's said above of a monitor's episodes and levels holds from each change of more than
+  `max_silence` to the next, with each gap as it was decided when its second reading came.
+- No reading's value is judged by a later limit. After such a change, the episodes and the level are
+  those of a new monitor that's given only the readings accepted since, and any shorter
+  `max_silence` that still holds (proved.stet).
 - A change is refused just when the limit is bad, and then nothing changes. Giving the limit that's
   already in force does nothing either.
+- A change of only `max_silence` reports nothing, and leaves the open episode, the level and all
+  that's being timed as they were.
 - Any other change closes the open episode, if there is one, and reports nothing else. No later
-  episode starts before that one's end, or its latest reading if it has no end.
+  episode starts before the time that one runs to.
 - If you call `finish`, each episode is closed exactly once, and telling the time changes no
   episode, level or gap (proved.stet).
-- The latest reading and a reported silence are kept. Each gap is reported once, and what counts as
-  one is decided by the limit that's in force when the next reading comes (proved.stet).
+- The latest reading and a reported silence are kept. A wait for a reading is reported as a gap,
+  once, just if it's too long for one of the limits that were in force during it. A monitor that's
+  told a time that late is silent (proved.stet).
 
 **Where the proofs stop.** NOTES.md has the rules behind these.
 - A breach is measured to its last breaching reading. One that only reaches `min_duration` in the
   silence or the wandering after that isn't reported, or if it's critical, doesn't raise the level.
 - A breach can't last across a gap. So if the readings are always more than `max_silence` apart, a
   level with a `min_duration` is never reached, however bad they are.
-- A change of limit turns the alarm off, even a critical one with no recovery. A breach that only
-  lasts `min_duration` across a change isn't reported, and the episodes on either side of a change
-  may be less than `min_recovery` apart.
+- A change of more than `max_silence` turns the alarm off, even a critical one with no recovery. A
+  breach that only lasts `min_duration` across such a change isn't reported, and the episodes on
+  either side of it may be less than `min_recovery` apart.
 - An alarm needn't stand down until a recovered reading shows that the recovery has lasted. So
   wandering can keep it on, and lone critical spikes can keep it critical.
 - The compiler refuses to copy a `Monitor` or finish it twice, but doesn't make you finish it.
 
 **Only tested:** the words of a refusal, that the calls all name the same fault if there are several,
-the conversion by `to_float`, and the examples above, which a script runs from a new project. The
-tests also compare the package with a slow model at every call, and run a year of one-second
-readings: plain, with outages, and with changes of limit. That a monitor takes constant memory, and
-constant time for each call, was only measured by hand, up to 150 million readings, as many changes
-and 300 million ticks.
+the conversion by `to_float`, that JSON reads back equal, that episodes saved by earlier versions
+open, and the examples above, which a script runs from a new project. The tests also compare the
+package with a slow model at every call, and run a year of one-second readings: plain, with outages,
+and with changes of limit. That a monitor takes constant memory, and constant time for each call,
+was only measured by hand, up to 150 million readings, as many changes and 300 million ticks.
 
 **Checked at run time:** `to_float` panics if its unit isn't positive.

@@ -73,16 +73,19 @@ pub unique type Monitor {
   candidate: Candidate?,
   // Whether a silence has been reported since the latest reading's time.
   is_silent: Bool = false,
-  // Every reading accepted since the limit was given. Only proofs see them, so they take no memory.
-  readings: ProofOnly<List<Reading>> = proof_only([]),
+  // Every reading accepted under these levels. Only proofs see them, so they take no memory.
+  readings: ProofOnly<List<Entry>> = proof_only([]),
 }
-  claim in_time_order(@readings) and (@readings.is_empty() or @readings.last() == @latest)
+  claim in_time_order(@readings)
+    and (@readings.is_empty() or @readings.last()?.reading() == @latest)
   claim if @candidate is some(candidate) {
-    candidate.sums_up(@limit, @stretch()) and @stretch().last() == @latest
+    candidate.sums_up(@levels(), @stretch()) and @stretch().last()?.reading() == @latest
   } else {
     @stretch().is_empty()
   }
   claim is_sound(@limit)
+  claim is_no_longer(@max_silence, @limit.max_silence) and not is_no_longer(@max_silence, 0s)
+  claim if @latest is none { @max_silence == @limit.max_silence }
   claim if @is_silent { @latest is not none }
   claim if @candidate is some(candidate) {
     @latest is some(latest) and candidate.is_consistent(latest.at)
@@ -92,68 +95,83 @@ pub unique type Monitor {
 // it recovers.
 pub fn find_episodes(limit: Limit, readings: [Reading]) -> List<Episode>
     fails BadLimit | OutOfOrder {
-  claim succeeds == (is_sound(limit) and in_time_order(readings))
+  claim succeeds == (is_sound(limit) and never_goes_back(readings))
   claim if fails BadLimit(fault) { has_fault(limit, fault) }
   claim if fails OutOfOrder { at, previous } {
     at < previous
       and any i in 1..readings.size { readings[i].at == at and readings[i - 1].at == previous }
   }
 
-  claim if succeeds { are_all_episodes(limit, result, readings) }
+  spec levels = levels_of(limit)
+  spec series = entries_of(limit, readings)
+
+  claim if succeeds { are_all_episodes(levels, result, series) }
+
+  claim if succeeds {
+    every episode in result {
+      episode.runs_to() == (episode.end else readings[readings.size - 1].at)
+    }
+  }
 
   // These don't rest on that definition. One incident is never reported as two, a value that stays
   // in range raises no alarm, and one that stays out of range always does.
   claim if succeeds { are_apart(result, limit.min_recovery) }
   claim if succeeds
-      and (every reading in readings { not breaches(limit.side, limit.warning, reading) }) {
+      and (every reading in series { not breaches(limit.side, limit.warning, reading) }) {
     result.is_empty()
   }
 
   claim if succeeds
-      and breaching_since(limit, readings) is some(since)
-      and readings[readings.size - 1].at - since >= limit.warning.min_duration {
+      and breaching_since(levels, series) is some(since)
+      and series[series.size - 1].at - since >= limit.warning.min_duration {
     result.last() is some(episode) and episode.start <= since and episode.end is none
   }
 
   // Two incidents are never reported as one.
-  claim if succeeds { splits_at_recoveries(limit, result, readings) } by {
-    recoveries_split(limit, result, readings)
+  claim if succeeds { splits_at_recoveries(levels, result, series) } by {
+    recoveries_split(levels, result, series)
   }
 
   // No lasting breach of either level is missed, or cut in two by a brief recovery.
   claim if succeeds {
-    every severity: Severity { misses_no_breach(limit, severity, result, readings) }
+    every severity: Severity { misses_no_breach(levels, severity, result, series) }
   } by {
     // The same argument holds for each level.
-    breaches_are_covered(limit, :warning, result, readings)
-    breaches_are_covered(limit, :critical, result, readings)  // It's nested in the warning.
+    breaches_are_covered(levels, :warning, result, series)
+    breaches_are_covered(levels, :critical, result, series)  // It's nested in the warning.
   }
 
   // A breach that's too short is never reported, and never makes an episode critical.
   claim if succeeds {
-    every episode in result { is_warranted(limit, episode, readings) }
+    every episode in result { is_warranted(levels, episode, series) }
   } by {
-    episodes_are_warranted(limit, result, readings)
+    episodes_are_warranted(levels, result, series)
   }
 
   // Stock is never condemned for time that nobody observed, and none of that time is hidden.
   claim if succeeds {
-    every episode in result { counts_only_observed(limit, episode, readings) }
+    every episode in result { counts_only_observed(levels, episode, series) }
   } by {
-    episodes_are_observed(limit, result, readings)
+    episodes_are_observed(levels, result, series)
   }
 
   var monitor = Monitor.new(limit), episodes = List<Episode>()
   for i, reading in readings {
-    invariant monitor.has_accepted(limit, readings[..i], readings[..i].last())
+    invariant monitor.has_accepted(limit, entries_of(limit, readings[..i]), readings[..i].last())
+    invariant never_goes_back(readings[..i]) and monitor.max_silence == limit.max_silence
     invariant are_apart(episodes, limit.min_recovery)
-      and are_closed_episodes(limit, episodes, readings[..i])
+      and are_closed_episodes(levels, episodes, monitor.readings)
     invariant every episode in episodes {
       monitor.earliest_start() is some(at) and ends_by(episode, at, limit.min_recovery)
     }
 
-    invariant if breaching_since(limit, readings[..i]) is some(since) { monitor.is_counting(since) }
-    invariant if (every done in readings[..i] { not breaches(limit.side, limit.warning, done) }) {
+    invariant if breaching_since(levels, monitor.readings) is some(since) {
+      monitor.is_counting(since)
+    }
+
+    invariant if (every done in monitor.readings {
+      not breaches(limit.side, limit.warning, done)
+    }) {
       episodes.is_empty() and monitor.candidate is none
     }
 
@@ -183,17 +201,20 @@ pub fn Monitor.new(limit: Limit) -> Monitor fails BadLimit {
 // Takes the next reading, and returns what it changed, in order. Readings may share a time, but
 // only a later one ends a silence. One that goes back in time is refused, and changes nothing.
 pub fn Monitor.add(edit self, reading: Reading) -> List<Event> fails OutOfOrder {
+  spec entry = next_entry(old @max_silence, old @readings, reading)
+  spec is_repeat = old @latest?.at == reading.at
+
   claim fails == (old @latest is some(latest) and reading.at < latest.at)
   claim if fails OutOfOrder { at, previous } { at == reading.at and previous == old @latest?.at }
   claim if succeeds {
-    @readings == old @readings + [reading] and @limit == old @limit
+    @has_accepted(old @limit, old @readings + [entry], reading)
+      and @max_silence == if is_repeat { old @max_silence } else { @limit.max_silence }
   } else {
     identical(self, old self)
   }
 
   // A gap is reported once, ahead of any other event. A silence ends just when a later reading
   // comes.
-  spec is_repeat = old @latest?.at == reading.at
   spec ahead = silence_events(old @max_silence, old @latest, old @is_silent, reading)
 
   claim if succeeds {
@@ -219,8 +240,8 @@ pub fn Monitor.add(edit self, reading: Reading) -> List<Event> fails OutOfOrder 
   claim if succeeds {
     every event in result {
       match event {
-        :escalated(_) => @limit.critical is some(level) and breaches(@limit.side, level, reading)
-        :eased(_) => @limit.critical is some(level) and recovers(@limit.side, level, reading)
+        :escalated(_) => @limit.critical is some(level) and breaches(@limit.side, level, entry)
+        :eased(_) => @limit.critical is some(level) and recovers(@limit.side, level, entry)
         :opened(_) | :closed(_) | :silent(_) | :resumed(_) | :withdrawn => true
       }
     }
@@ -228,9 +249,9 @@ pub fn Monitor.add(edit self, reading: Reading) -> List<Event> fails OutOfOrder 
 
   // An episode is closed just when its readings say so, and describes them.
   claim if succeeds {
-    if closes_episode(@limit, (old self).stretch(), reading) {
+    if closes_episode(@levels(), (old self).stretch(), entry) {
       closed_by(result) is some(episode)
-        and describes(@limit, episode, closed_stretch(@limit, (old self).stretch(), reading))
+        and describes(@levels(), episode, closed_stretch(@levels(), (old self).stretch(), entry))
     } else {
       closed_by(result) is none
     }
@@ -238,8 +259,8 @@ pub fn Monitor.add(edit self, reading: Reading) -> List<Event> fails OutOfOrder 
 
   // Wandering never opens or closes an episode.
   claim if succeeds
-      and not breaches(@limit.side, @limit.warning, reading)
-      and not recovers(@limit.side, @limit.warning, reading) {
+      and not breaches(@limit.side, @limit.warning, entry)
+      and not recovers(@limit.side, @limit.warning, entry) {
     @current()?.start == (old self).current()?.start
       and every event in result { event is not :opened(_) and event is not :closed(_) }
   }
@@ -280,7 +301,7 @@ pub fn Monitor.add(edit self, reading: Reading) -> List<Event> fails OutOfOrder 
   }
 
   @latest = reading
-  @readings = proof_only(@readings + [reading])
+  @readings = proof_only(@readings + [entry])
   zone = @limit.warning.zone(@limit.side, reading.value)
   if @candidate?.warning.ending(zone, reading.at, @limit.min_recovery) is some(end) {
     if @candidate?.episode(reading.at) is some(episode) {
@@ -313,8 +334,8 @@ pub fn Monitor.tick(edit self, now: Moment) -> List<Event> {
     result.is_empty() and identical(self, old self)
   }
 
-  // Episodes, levels and gaps are all defined by the limit and the readings alone.
-  claim @limit == old @limit and @readings == old @readings and @latest == old @latest
+  // Nothing changes that an episode, a level or a gap depends on.
+  claim identical(self, Monitor { ..old self, is_silent: @is_silent })
 
   latest = @latest else return []
   if @is_silent or not is_overdue(@max_silence, latest, now) { return [] }
@@ -340,6 +361,19 @@ pub fn Monitor.change_limit(edit self, limit: Limit) -> List<Event> fails BadLim
     }
   }
 
+  // A shorter silence applies at once, and a longer one waits if there's a reading to time it from.
+  claim if succeeds {
+    if @latest is none {
+      @max_silence == limit.max_silence
+    } else {
+      is_shorter_of(@max_silence, old @max_silence, limit.max_silence)
+    }
+  }
+
+  claim if not starts_afresh {
+    @current() == (old self).current() and @severity() == (old self).severity()
+  }
+
   claim if succeeds {
     if starts_afresh and (old self).current() is some(episode) {
       result == [:closed(episode)]
@@ -348,10 +382,10 @@ pub fn Monitor.change_limit(edit self, limit: Limit) -> List<Event> fails BadLim
     }
   }
 
-  // No later episode can start before the end of the one that's closed, or its latest reading.
+  // No later episode can start before the time that the one that's closed runs to.
   claim if succeeds and closed_by(result) is some(episode) {
     old @latest is some(latest)
-      and episode.start <= (episode.end else latest.at) <= latest.at
+      and episode.start <= episode.runs_to() <= latest.at
       and @earliest_start() == latest.at
   }
 
@@ -392,39 +426,42 @@ pub fn Monitor.silent_since(self) -> Reading? {
 // Returns the episode that has been opened and not yet closed, as of the latest reading. It
 // has an end during a recovery that may yet turn out to be brief.
 pub fn Monitor.current(self) -> Episode? {
-  claim (result is not none) == is_episode(@limit, @stretch())
-  claim if result is some(episode) { describes(@limit, episode, @stretch()) }
+  claim (result is not none) == is_episode(@levels(), @stretch())
+  claim if result is some(episode) { describes(@levels(), episode, @stretch()) }
+  claim if result is some(episode) {
+    @latest is some(latest) and episode.runs_to() == (episode.end else latest.at)
+  }
 
   (try @candidate).episode((try @latest).at)
 }
 
 // Returns the level that the open episode is at now, or none if no episode is open.
 pub fn Monitor.severity(self) -> Severity? {
-  claim result == severity_of(@limit, @stretch())
+  claim result == severity_of(@levels(), @stretch())
 
   // These don't rest on that definition. An alarm is never late, and never stands down early.
-  claim if is_alarm_due(@limit, :warning, @readings) { result is not none } by {
-    due_alarm_is_on(@limit, :warning, @readings)
+  claim if is_alarm_due(@levels(), :warning, @readings) { result is not none } by {
+    due_alarm_is_on(@levels(), :warning, @readings)
   }
 
-  claim if is_alarm_due(@limit, :critical, @readings) { result == :critical } by {
-    due_alarm_is_on(@limit, :critical, @readings)
+  claim if is_alarm_due(@levels(), :critical, @readings) { result == :critical } by {
+    due_alarm_is_on(@levels(), :critical, @readings)
   }
 
   // It's never on without a lasting breach, and leaves a level once a recovered reading shows that
   // a recovery from it has lasted.
   claim if result is not none {
-    @current() is some(episode) and is_warranted(@limit, episode, @readings)
+    @current() is some(episode) and is_warranted(@levels(), episode, @readings)
   } by {
-    if @current() is some(episode) { open_episode_is_warranted(@limit, episode, @readings) }
+    if @current() is some(episode) { open_episode_is_warranted(@levels(), episode, @readings) }
   }
 
-  claim if result == :critical { may_be_critical(@limit, @readings) } by {
-    critical_alarm_is_warranted(@limit, @readings)
+  claim if result == :critical { may_be_critical(@levels(), @readings) } by {
+    critical_alarm_is_warranted(@levels(), @readings)
   }
 
-  claim if is_all_clear(@limit, @readings) { result is none } by {
-    all_clear_ends_stretch(@limit, @readings)
+  claim if is_all_clear(@levels(), @readings) { result is none } by {
+    all_clear_ends_stretch(@levels(), @readings)
   }
 
   (try @candidate).severity()

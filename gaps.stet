@@ -7,20 +7,20 @@ pub data Gap { before: Reading, after: Reading }
 
 // Returns the gaps of a whole series, in order. It refuses just what `find_episodes` does.
 pub fn find_gaps(limit: Limit, readings: [Reading]) -> List<Gap> fails BadLimit | OutOfOrder {
-  claim succeeds == (is_sound(limit) and in_time_order(readings))
+  claim succeeds == (is_sound(limit) and never_goes_back(readings))
   claim if fails BadLimit(fault) { has_fault(limit, fault) }
   claim if fails OutOfOrder { at, previous } {
     at < previous
       and any i in 1..readings.size { readings[i].at == at and readings[i - 1].at == previous }
   }
 
-  claim if succeeds { result == gaps_of(limit, readings) }
+  claim if succeeds { result == gaps_of(entries_of(limit, readings)) }
 
   if limit.problem() is some(problem) { fail problem }
   var gaps = List<Gap>()
   for i in 1..readings.size {
-    invariant in_time_order(readings.first_items(i))
-      and gaps == gaps_of(limit, readings.first_items(i))
+    invariant never_goes_back(readings.first_items(i))
+      and gaps == gaps_of(entries_of(limit, readings.first_items(i)))
 
     if gap_between(limit.max_silence, readings[i - 1], readings[i]) is some(gap) { gaps.push(gap) }
   }

@@ -9,7 +9,7 @@ part of excursions
 spec fn is_lasting_recovery(
   limit: Limit,
   level: Level,
-  readings: [Reading],
+  readings: [Entry],
   from: Int,
   to: Int,
 ) -> Bool {
@@ -25,7 +25,7 @@ spec fn avoids(episode: Episode, since: Moment, until: Moment) -> Bool {
 }
 
 // Whether no episode reaches into a lasting recovery, let alone across one.
-spec fn splits_at_recoveries(limit: Limit, episodes: [Episode], readings: [Reading]) -> Bool {
+spec fn splits_at_recoveries(limit: Limit, episodes: [Episode], readings: [Entry]) -> Bool {
   every from in 0..readings.size {
     every to in from..readings.size {
       if is_lasting_recovery(limit, limit.warning, readings, from, to) {
@@ -35,18 +35,18 @@ spec fn splits_at_recoveries(limit: Limit, episodes: [Episode], readings: [Readi
   }
 }
 
-spec fn has_lasting_recovery(limit: Limit, level: Level, run: [Reading]) -> Bool {
+spec fn has_lasting_recovery(limit: Limit, level: Level, run: [Entry]) -> Bool {
   any from in 0..run.size {
     any to in from..run.size { is_lasting_recovery(limit, level, run, from, to) }
   }
 }
 
-spec fn has_gap(limit: Limit, run: [Reading]) -> Bool {
-  any i in 1..run.size { is_gap(limit.max_silence, run[i - 1].at, run[i].at) }
+spec fn has_gap(run: [Entry]) -> Bool {
+  any i in 1..run.size { run[i].follows_gap }
 }
 
 // Whether one of the readings breached the level, and none has recovered since.
-spec fn is_out(side: Side, level: Level, run: [Reading]) -> Bool {
+spec fn is_out(side: Side, level: Level, run: [Entry]) -> Bool {
   any from in 0..run.size {
     breaches(side, level, run[from])
       and every i in from..run.size { not recovers(side, level, run[i]) }
@@ -54,22 +54,22 @@ spec fn is_out(side: Side, level: Level, run: [Reading]) -> Bool {
 }
 
 // The microseconds that the value was out for, from one reading to the next.
-spec fn time_out_after(side: Side, level: Level, run: [Reading], i: Int) -> Int {
+spec fn time_out_after(side: Side, level: Level, run: [Entry], i: Int) -> Int {
   if i < 0 or i + 1 >= run.size or not is_out(side, level, run[..i + 1]) { return 0 }
   run[i + 1].at.micros() - run[i].at.micros()
 }
 
-spec fn time_out(side: Side, level: Level, run: [Reading]) -> Int {
+spec fn time_out(side: Side, level: Level, run: [Entry]) -> Int {
   range_list(0, run.size).sum(i => time_out_after(side, level, run, i))
 }
 
 // Whether the run goes from one breaching reading to another, with no gap and only brief recoveries
 // between them, and is out for the level's minimum duration in all.
-spec fn is_lasting_breach(limit: Limit, level: Level, run: [Reading]) -> Bool {
+spec fn is_lasting_breach(limit: Limit, level: Level, run: [Entry]) -> Bool {
   run.size > 0
     and breaches(limit.side, level, run[0])
     and breaches(limit.side, level, run[run.size - 1])
-    and not has_gap(limit, run)
+    and not has_gap(run)
     and not has_lasting_recovery(limit, level, run)
     and time_out(limit.side, level, run) >= level.min_duration.micros()
 }
@@ -79,7 +79,7 @@ spec fn level_for(limit: Limit, severity: Severity) -> Level? {
 }
 
 // Whether the episode takes in the whole run, and is at least this severe.
-spec fn covers(episode: Episode, severity: Severity, run: [Reading]) -> Bool {
+spec fn covers(episode: Episode, severity: Severity, run: [Entry]) -> Bool {
   run.size > 0
     and episode.start <= run[0].at
     and (if episode.end is some(end) { run[run.size - 1].at <= end })
@@ -91,7 +91,7 @@ spec fn misses_no_breach(
   limit: Limit,
   severity: Severity,
   episodes: [Episode],
-  readings: [Reading],
+  readings: [Entry],
 ) -> Bool {
   level = level_for(limit, severity) else return true
   every stop in 0..=readings.size {
@@ -104,7 +104,7 @@ spec fn misses_no_breach(
 }
 
 // Whether a lasting breach of the episode's worst level lies within it.
-spec fn is_warranted(limit: Limit, episode: Episode, readings: [Reading]) -> Bool {
+spec fn is_warranted(limit: Limit, episode: Episode, readings: [Entry]) -> Bool {
   level = level_for(limit, episode.worst) else return false
   any stop in 0..=readings.size {
     any from in 0..stop {
@@ -120,16 +120,16 @@ spec fn length_within(gap: Gap, start: Moment, end: Moment?) -> Int {
   gap.after.at.micros() - gap.before.at.micros()
 }
 
-spec fn gap_time_within(limit: Limit, readings: [Reading], start: Moment, end: Moment?) -> Int {
-  gaps_of(limit, readings).sum(gap => length_within(gap, start, end))
+spec fn gap_time_within(readings: [Entry], start: Moment, end: Moment?) -> Int {
+  gaps_of(readings).sum(gap => length_within(gap, start, end))
 }
 
 // Whether the episode's unobserved time is that of the series' gaps within it, and its excess is no
 // more than its peak could have built up in the rest of its time.
-spec fn counts_only_observed(limit: Limit, episode: Episode, readings: [Reading]) -> Bool {
+spec fn counts_only_observed(limit: Limit, episode: Episode, readings: [Entry]) -> Bool {
   last = readings.last() else return false
   length = (episode.end else last.at).micros() - episode.start.micros()
-  unobserved = gap_time_within(limit, readings, episode.start, episode.end)
+  unobserved = gap_time_within(readings, episode.start, episode.end)
   furthest = past(limit.side, episode.peak.value, limit.warning.trigger)
   episode.unobserved.micros() == unobserved
     and episode.excess.units <= furthest * (length - unobserved)
@@ -138,7 +138,7 @@ spec fn counts_only_observed(limit: Limit, episode: Episode, readings: [Reading]
 // The rest is about a live alarm, as of the last reading.
 
 // Whether there's been a lasting breach of one level, and no lasting recovery since it began.
-spec fn is_alarm_due(limit: Limit, severity: Severity, readings: [Reading]) -> Bool {
+spec fn is_alarm_due(limit: Limit, severity: Severity, readings: [Entry]) -> Bool {
   level = level_for(limit, severity) else return false
   any stop in 0..=readings.size {
     any from in 0..stop {
@@ -149,7 +149,7 @@ spec fn is_alarm_due(limit: Limit, severity: Severity, readings: [Reading]) -> B
 }
 
 // Whether a recovery that began at or after a position has lasted, up to a recovered reading.
-spec fn has_cleared(limit: Limit, level: Level, readings: [Reading], after: Int) -> Bool {
+spec fn has_cleared(limit: Limit, level: Level, readings: [Entry], after: Int) -> Bool {
   any from in after..readings.size {
     any to in from..readings.size {
       is_lasting_recovery(limit, level, readings, from, to)
@@ -159,7 +159,7 @@ spec fn has_cleared(limit: Limit, level: Level, readings: [Reading], after: Int)
 }
 
 // Whether there's been a lasting critical breach that hasn't cleared.
-spec fn may_be_critical(limit: Limit, readings: [Reading]) -> Bool {
+spec fn may_be_critical(limit: Limit, readings: [Entry]) -> Bool {
   level = limit.critical else return false
   any stop in 0..=readings.size {
     any from in 0..stop {
@@ -170,7 +170,7 @@ spec fn may_be_critical(limit: Limit, readings: [Reading]) -> Bool {
 }
 
 // Whether the last reading is recovered, and ends a lasting recovery from the warning level.
-spec fn is_all_clear(limit: Limit, readings: [Reading]) -> Bool {
+spec fn is_all_clear(limit: Limit, readings: [Entry]) -> Bool {
   readings.last() is some(last)
     and recovers(limit.side, limit.warning, last)
     and any from in 0..readings.size {

@@ -1,6 +1,7 @@
 // This file is only here for its proofs. The package's users can't import it.
 import ./excursions {
-  Event, Gap, Limit, Monitor, Reading, find_gaps, gaps_of, in_time_order, is_sound, leads_to,
+  Event, Gap, Limit, Monitor, Reading, entries_of, find_gaps, gaps_of, is_no_longer, is_shorter_of,
+  is_sound, leads_to, levels_of, never_goes_back,
 }
 
 pub type Call = add(Reading) | tick(Moment) | change_limit(Limit)
@@ -47,19 +48,19 @@ fn gaps_in(events: [Event]) -> List<Gap> {
   events.filter_map(event => if event is :resumed(gap) { gap } else { none })
 }
 
-// Makes any calls, and returns whether the gaps that were reported are just those of the accepted
-// readings, in order. Each limit's readings begin with the latest one from before it was given.
+// Makes any calls under one limit, and returns whether the gaps that were reported are just those
+// of the accepted readings, in order.
 pub fn each_gap_is_reported_once(limit: Limit, calls: [Call]) -> Bool {
   claim succeeds == is_sound(limit)
   claim if succeeds { result }
 
   var monitor = Monitor.new(limit), accepted = List<Reading>(), reported = List<Gap>()
-  var in_force = limit, earlier_gaps = List<Gap>()
   for call in calls {
-    invariant monitor.has_limit(in_force)
+    invariant monitor.has_limit(limit)
+      and monitor.silence_in_force() == limit.max_silence
       and monitor.latest_reading() == accepted.last()
-      and in_time_order(accepted)
-      and reported == earlier_gaps + gaps_of(in_force, accepted)
+      and never_goes_back(accepted)
+      and reported == gaps_of(entries_of(limit, accepted))
 
     match call {
       :tick(now) => reported += gaps_in(monitor.tick(now))
@@ -67,22 +68,66 @@ pub fn each_gap_is_reported_once(limit: Limit, calls: [Call]) -> Bool {
         events = monitor.add(reading) catch _ { continue }
 
         // The proof takes five times as long without this step.
-        prove gaps_of(in_force, accepted + [reading])
-          == gaps_of(in_force, accepted) + gaps_in(events)
+        prove gaps_of(entries_of(limit, accepted + [reading]))
+          == gaps_of(entries_of(limit, accepted)) + gaps_in(events)
         accepted.push(reading)
         reported += gaps_in(events)
       }
+      :change_limit(_) => {}
+    }
+  }
+
+  reported == find_gaps(limit, accepted)
+}
+
+// Whether a wait is longer than any of these limits allows.
+fn is_outage(limits: [Limit], wait: Duration) -> Bool {
+  limits.any(limit => limit.max_silence is some(longest) and wait > longest)
+}
+
+// Makes any calls, and keeps each limit that has been in force since the latest reading's time. It
+// returns false if a wait that's too long for one of those isn't reported, as a silence when the
+// monitor is told the time and as one gap when a reading ends it, or if any other gap is.
+pub fn no_outage_is_hidden(limit: Limit, calls: [Call]) -> Bool {
+  claim succeeds == is_sound(limit)
+  claim if succeeds { result }
+
+  var monitor = Monitor.new(limit), latest: Reading? = none
+  var in_force = limit, given: List<Limit> = [limit]
+  for call in calls {
+    invariant monitor.has_limit(in_force) and monitor.latest_reading() == latest
+    invariant every one in given { is_no_longer(monitor.silence_in_force(), one.max_silence) }
+    invariant any one in given { one.max_silence == monitor.silence_in_force() }
+
+    match call {
+      :tick(now) => {
+        if not gaps_in(monitor.tick(now)).is_empty() { return false }
+        if latest is some(last) and is_outage(given, now - last.at) {
+          if monitor.silent_since() != last { return false }
+        }
+      }
+      :add(after) => {
+        reported = gaps_in(monitor.add(after) catch _ { continue })
+        if latest is some(before) and is_outage(given, after.at - before.at) {
+          if reported != [Gap { before, after }] { return false }
+        } else if not reported.is_empty() {
+          return false
+        }
+
+        if latest?.at != after.at { given = [in_force] }
+        latest = after
+      }
       :change_limit(next) => {
         events = monitor.change_limit(next) catch _ { continue }
-        reported += gaps_in(events)
-        earlier_gaps += find_gaps(in_force, accepted)
-        accepted = copy accepted.last_items(1)
+        if not gaps_in(events).is_empty() { return false }
+        if latest is none { given.clear() }
+        given.push(next)
         in_force = next
       }
     }
   }
 
-  reported == earlier_gaps + find_gaps(in_force, accepted)
+  true
 }
 
 fn closing(events: [Event]) -> Event? { events.first_where(event => event is :closed(_)) }
@@ -96,6 +141,7 @@ pub fn the_time_changes_no_episode(limit: Limit, calls: [Call]) -> Bool {
   var told = Monitor.new(limit), untold = Monitor.new(limit)
   for call in calls {
     invariant told.judges_like(untold) and told.latest_reading() == untold.latest_reading()
+    invariant told.silence_in_force() == untold.silence_in_force()
 
     match call {
       :tick(now) => if closing(told.tick(now)) is not none { return false }
@@ -123,15 +169,20 @@ pub fn the_time_changes_no_episode(limit: Limit, calls: [Call]) -> Bool {
   true
 }
 
-// Changes the limit of a monitor with any past, and gives the readings that it then accepts to a
+// Changes the levels of a monitor with any past, and gives the readings that it then accepts to a
 // new monitor too. It returns false if they ever differ in what they close, in their open episode
-// or in their level, as they would if an earlier reading were judged again.
+// or in their level, as they would if an earlier reading were judged again. All that it may keep of
+// its past is the time of its latest reading, and the longest silence that was in force.
 pub fn no_reading_is_judged_again(
   take changed: Monitor,
+  latest_at: Moment?,
+  max_silence: Duration?,
   limit: Limit,
   readings: [Reading],
 ) -> Bool {
-  proved require not changed.has_limit(limit)
+  proved require changed.levels() != levels_of(limit)
+  proved require latest_at == changed.latest_reading()?.at
+  proved require max_silence == changed.silence_in_force()
   claim succeeds == is_sound(limit)
   claim if succeeds { result }
 
@@ -140,10 +191,30 @@ pub fn no_reading_is_judged_again(
   if changed.current() is not none or changed.severity() is not none { return false }
   for reading in readings {
     invariant changed.judges_like(fresh)
-    invariant if fresh.latest_reading() is some(latest) { changed.latest_reading() == latest }
+    invariant fresh.has_limit(limit)
+    invariant if fresh.latest_reading() is some(latest) {
+      changed.latest_reading() == latest
+        and changed.silence_in_force() == fresh.silence_in_force()
+        and if latest_at is some(at) {
+          at <= latest.at
+            and if at == latest.at { is_no_longer(fresh.silence_in_force(), max_silence) }
+        }
+    } else {
+      changed.latest_reading()?.at == latest_at
+        and if latest_at is not none {
+          is_shorter_of(changed.silence_in_force(), max_silence, limit.max_silence)
+        }
+    }
 
     events = changed.add(reading) catch _ { continue }
     if closing(events) != closing(fresh.add(reading)) { return false }
+
+    // That silence holds until a later reading, so the new monitor has to be given it too.
+    if reading.at == latest_at {
+      _ = fresh.change_limit(Limit { ..limit, max_silence })
+      _ = fresh.change_limit(limit)
+    }
+
     if changed.current() != fresh.current() or changed.severity() != fresh.severity() {
       return false
     }

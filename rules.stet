@@ -8,21 +8,47 @@ spec fn past(side: Side, value: Value, mark: Value) -> Int {
   if side == :above { value.units - mark.units } else { mark.units - value.units }
 }
 
-spec fn breaches(side: Side, level: Level, reading: Reading) -> Bool {
+// An accepted reading, and whether there was a gap between it and the one before. That's decided
+// as it's accepted, so the terms that take entries never look at a limit's longest silence.
+internal data Entry { at: Moment, value: Value, follows_gap: Bool }
+
+spec fn Entry.reading(self) -> Reading { Reading { at: @at, value: @value } }
+
+spec fn breaches(side: Side, level: Level, reading: Entry) -> Bool {
   past(side, reading.value, level.trigger) > 0
 }
 
-spec fn recovers(side: Side, level: Level, reading: Reading) -> Bool {
+spec fn recovers(side: Side, level: Level, reading: Entry) -> Bool {
   past(side, reading.value, level.recovery) <= 0
 }
 
 // Whether more than the longest silence passes between two times.
-spec fn is_gap(max_silence: Duration?, since: Moment, until: Moment) -> Bool {
+internal spec fn is_gap(max_silence: Duration?, since: Moment, until: Moment) -> Bool {
   max_silence is some(longest) and until.micros() - since.micros() > longest.micros()
 }
 
-spec fn follows_gap(limit: Limit, readings: [Reading], next: Reading) -> Bool {
-  readings.last() is some(last) and is_gap(limit.max_silence, last.at, next.at)
+// Whether one longest silence allows no more than another.
+internal spec fn is_no_longer(a: Duration?, b: Duration?) -> Bool {
+  if b is some(longest) { a is some(other) and other <= longest }
+}
+
+internal spec fn is_shorter_of(shorter: Duration?, a: Duration?, b: Duration?) -> Bool {
+  (shorter == a or shorter == b) and is_no_longer(shorter, a) and is_no_longer(shorter, b)
+}
+
+spec fn next_entry(max_silence: Duration?, earlier: [Entry], next: Reading) -> Entry {
+  follows_gap = earlier.last() is some(last) and is_gap(max_silence, last.at, next.at)
+  Entry { at: next.at, value: next.value, follows_gap }
+}
+
+// The entries of a series that has one limit throughout.
+internal spec fn entries_of(limit: Limit, readings: [Reading]) -> [Entry] {
+  claim result.size == readings.size
+  claim if readings.last() is some(last) { result[result.size - 1].reading() == last }
+
+  next = readings.last() else return []
+  earlier = entries_of(limit, readings[..readings.size - 1])
+  earlier + [next_entry(limit.max_silence, earlier, next)]
 }
 
 // All of a limit but its longest silence.
@@ -58,7 +84,12 @@ spec fn has_fault(limit: Limit, fault: BadLimit) -> Bool {
   }
 }
 
-internal spec fn in_time_order(readings: [Reading]) -> Bool {
+internal spec fn never_goes_back(readings: [Reading]) -> Bool {
+  every i in 1..readings.size { readings[i - 1].at <= readings[i].at }
+}
+
+// The same, of entries.
+spec fn in_time_order(readings: [Entry]) -> Bool {
   every i in 1..readings.size { readings[i - 1].at <= readings[i].at }
 }
 
@@ -76,11 +107,11 @@ spec fn are_apart(episodes: [Episode], gap: Duration) -> Bool {
 
 // The time since which every reading has been breaching, with no gap, or none if the last one
 // isn't.
-spec fn breaching_since(limit: Limit, readings: [Reading]) -> Moment? {
+spec fn breaching_since(limit: Limit, readings: [Entry]) -> Moment? {
   last = readings.last() else return none
   if not breaches(limit.side, limit.warning, last) { return none }
   earlier = readings[..readings.size - 1]
-  if follows_gap(limit, earlier, last) { return last.at }
+  if last.follows_gap { return last.at }
   breaching_since(limit, earlier) else last.at
 }
 
@@ -143,24 +174,25 @@ spec fn silence_events(
 }
 
 // Every gap of a series, in order.
-internal spec fn gaps_of(limit: Limit, readings: [Reading]) -> [Gap] {
+internal spec fn gaps_of(readings: [Entry]) -> [Gap] {
   if readings.size < 2 { return [] }
   (before, after) = (readings[readings.size - 2], readings[readings.size - 1])
-  earlier = gaps_of(limit, readings[..readings.size - 1])
-  if is_gap(limit.max_silence, before.at, after.at) {
-    earlier + [Gap { before, after }]
-  } else {
-    earlier
-  }
+  earlier = gaps_of(readings[..readings.size - 1])
+  if not after.follows_gap { return earlier }
+  earlier + [Gap { before: before.reading(), after: after.reading() }]
 }
 
-// Whether these are the monitor's limit, the readings that it has accepted under that limit, and
-// its latest reading under any.
-spec fn Monitor.has_accepted(self, limit: Limit, readings: [Reading], latest: Reading?) -> Bool {
+// Whether these are the monitor's limit, the readings that it has accepted under those levels,
+// and its latest reading under any.
+spec fn Monitor.has_accepted(self, limit: Limit, readings: [Entry], latest: Reading?) -> Bool {
   @limit == limit and @readings == readings and @latest == latest
 }
 
 internal spec fn Monitor.has_limit(self, limit: Limit) -> Bool { @limit == limit }
+
+internal spec fn Monitor.levels(self) -> Limit { levels_of(@limit) }
+
+internal spec fn Monitor.silence_in_force(self) -> Duration? { @max_silence }
 
 internal spec fn Monitor.latest_reading(self) -> Reading? { @latest }
 
@@ -170,7 +202,9 @@ internal spec fn Monitor.judges_like(self, other: Monitor) -> Bool {
 }
 
 // The earliest that an episode which hasn't been closed yet could start.
-spec fn Monitor.earliest_start(self) -> Moment? { @candidate?.warning.start else @latest?.at }
+internal spec fn Monitor.earliest_start(self) -> Moment? {
+  @candidate?.warning.start else @latest?.at
+}
 
 // What a candidate's fields have to do with each other. The bounds keep the sums from
 // overflowing.

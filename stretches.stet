@@ -4,7 +4,7 @@
 part of excursions
 
 // When the readings' last recovery began, or none if there's been a breaching reading since.
-spec fn recovery_start(side: Side, level: Level, readings: [Reading]) -> Moment? {
+spec fn recovery_start(side: Side, level: Level, readings: [Entry]) -> Moment? {
   last = readings.last() else return none
   if breaches(side, level, last) { return none }
   earlier = recovery_start(side, level, readings[..readings.size - 1])
@@ -12,7 +12,7 @@ spec fn recovery_start(side: Side, level: Level, readings: [Reading]) -> Moment?
 }
 
 // Whether the next reading shows that a recovery has lasted. A wandering reading shows nothing.
-spec fn shows_recovery(limit: Limit, level: Level, readings: [Reading], next: Reading) -> Bool {
+spec fn shows_recovery(limit: Limit, level: Level, readings: [Entry], next: Entry) -> Bool {
   since = recovery_start(limit.side, level, readings)
   if recovers(limit.side, level, next) {
     return next.at - (since else next.at) >= limit.min_recovery
@@ -23,12 +23,12 @@ spec fn shows_recovery(limit: Limit, level: Level, readings: [Reading], next: Re
 
 // The microseconds spent in breach since the last lasting recovery or gap, or none if no breach
 // followed it.
-spec fn time_in_breach(limit: Limit, level: Level, readings: [Reading]) -> Int? {
+spec fn time_in_breach(limit: Limit, level: Level, readings: [Entry]) -> Int? {
   last = readings.last() else return none
   earlier = readings[..readings.size - 1]
   if time_in_breach(limit, level, earlier) is some(so_far)
       and earlier.last() is some(previous)
-      and not is_gap(limit.max_silence, previous.at, last.at)
+      and not last.follows_gap
       and not shows_recovery(limit, level, earlier, last) {
     if recovery_start(limit.side, level, earlier) is not none { return so_far }
     return so_far + last.at.micros() - previous.at.micros()
@@ -38,7 +38,7 @@ spec fn time_in_breach(limit: Limit, level: Level, readings: [Reading]) -> Int? 
 }
 
 // Whether the last reading is breaching, and the level has been in breach for its minimum duration.
-spec fn confirms(limit: Limit, level: Level, readings: [Reading]) -> Bool {
+spec fn confirms(limit: Limit, level: Level, readings: [Entry]) -> Bool {
   readings.last() is some(last)
     and breaches(limit.side, level, last)
     and time_in_breach(limit, level, readings) is some(time)
@@ -46,22 +46,22 @@ spec fn confirms(limit: Limit, level: Level, readings: [Reading]) -> Bool {
 }
 
 // Whether any of the readings confirmed a breach of the level.
-spec fn has_lasted(limit: Limit, level: Level, readings: [Reading]) -> Bool {
+spec fn has_lasted(limit: Limit, level: Level, readings: [Entry]) -> Bool {
   if readings.is_empty() { return false }
   has_lasted(limit, level, readings[..readings.size - 1]) or confirms(limit, level, readings)
 }
 
-spec fn was_critical(limit: Limit, readings: [Reading]) -> Bool {
+spec fn was_critical(limit: Limit, readings: [Entry]) -> Bool {
   limit.critical is some(level) and has_lasted(limit, level, readings)
 }
 
-spec fn is_episode(limit: Limit, readings: [Reading]) -> Bool {
+spec fn is_episode(limit: Limit, readings: [Entry]) -> Bool {
   has_lasted(limit, limit.warning, readings) or was_critical(limit, readings)
 }
 
 // Whether a critical breach has been confirmed, and no recovered reading has shown since then that
 // a recovery from that level has lasted.
-spec fn is_critical(limit: Limit, readings: [Reading]) -> Bool {
+spec fn is_critical(limit: Limit, readings: [Entry]) -> Bool {
   level = limit.critical else return false
   last = readings.last() else return false
   earlier = readings[..readings.size - 1]
@@ -73,27 +73,27 @@ spec fn is_critical(limit: Limit, readings: [Reading]) -> Bool {
 }
 
 // The level that a stretch is at after its last reading.
-spec fn severity_of(limit: Limit, stretch: [Reading]) -> Severity? {
+spec fn severity_of(limit: Limit, stretch: [Entry]) -> Severity? {
   if is_critical(limit, stretch) { return :critical }
   if is_episode(limit, stretch) { :warning } else { none }
 }
 
-spec fn total_excess(limit: Limit, readings: [Reading]) -> Int {
+spec fn total_excess(limit: Limit, readings: [Entry]) -> Int {
   if readings.size < 2 { return 0 }
   (held, last) = (readings[readings.size - 2], readings[readings.size - 1])
   so_far = total_excess(limit, readings[..readings.size - 1])
-  if is_gap(limit.max_silence, held.at, last.at) { return so_far }
+  if last.follows_gap { return so_far }
   so_far
     + max(past(limit.side, held.value, limit.warning.trigger), 0)
       * (last.at.micros() - held.at.micros())
 }
 
 // The microseconds in all of the readings' gaps.
-spec fn time_in_gaps(limit: Limit, readings: [Reading]) -> Int {
+spec fn time_in_gaps(readings: [Entry]) -> Int {
   if readings.size < 2 { return 0 }
   (since, until) = (readings[readings.size - 2].at, readings[readings.size - 1].at)
-  so_far = time_in_gaps(limit, readings[..readings.size - 1])
-  if is_gap(limit.max_silence, since, until) {
+  so_far = time_in_gaps(readings[..readings.size - 1])
+  if readings[readings.size - 1].follows_gap {
     so_far + until.micros() - since.micros()
   } else {
     so_far
@@ -101,7 +101,7 @@ spec fn time_in_gaps(limit: Limit, readings: [Reading]) -> Int {
 }
 
 // The same, but only up to the start of a recovery that's under way.
-spec fn time_unobserved(limit: Limit, readings: [Reading]) -> Int {
+spec fn time_unobserved(limit: Limit, readings: [Entry]) -> Int {
   last = readings.last() else return 0
   earlier = readings[..readings.size - 1]
   if recovery_start(limit.side, limit.warning, earlier) is not none
@@ -109,21 +109,22 @@ spec fn time_unobserved(limit: Limit, readings: [Reading]) -> Int {
     return time_unobserved(limit, earlier)
   }
 
-  time_in_gaps(limit, readings)
+  time_in_gaps(readings)
 }
 
 // Whether no reading is further out than this one, and it's the first to have its value.
-spec fn is_peak(side: Side, peak: Reading, readings: [Reading]) -> Bool {
-  readings.first_where(reading => reading.value == peak.value) == peak
+spec fn is_peak(side: Side, peak: Reading, readings: [Entry]) -> Bool {
+  readings.first_where(reading => reading.value == peak.value)?.at == peak.at
     and every reading in readings { past(side, reading.value, peak.value) <= 0 }
 }
 
 // Whether the episode is the one that a stretch of readings makes.
-spec fn describes(limit: Limit, episode: Episode, stretch: [Reading]) -> Bool {
+spec fn describes(limit: Limit, episode: Episode, stretch: [Entry]) -> Bool {
   stretch.first() is some(first)
     and breaches(limit.side, limit.warning, first)
     and episode.start == first.at
     and episode.end == recovery_start(limit.side, limit.warning, stretch)
+    and episode.latest_at == (if episode.end is none { stretch.last()?.at } else { none })
     and is_peak(limit.side, episode.peak, stretch)
     and (episode.worst == :critical) == was_critical(limit, stretch)
     and episode.excess.units == total_excess(limit, stretch)
@@ -132,13 +133,13 @@ spec fn describes(limit: Limit, episode: Episode, stretch: [Reading]) -> Bool {
 
 // The readings from the first breaching one since the last lasting recovery, or the last gap that
 // began with no episode open.
-spec fn open_stretch(limit: Limit, readings: [Reading]) -> [Reading] {
+spec fn open_stretch(limit: Limit, readings: [Entry]) -> [Entry] {
   last = readings.last() else return []
   next_stretch(limit, open_stretch(limit, readings[..readings.size - 1]), last)
 }
 
-spec fn next_stretch(limit: Limit, stretch: [Reading], next: Reading) -> [Reading] {
-  is_forgotten = follows_gap(limit, stretch, next) and not is_episode(limit, stretch)
+spec fn next_stretch(limit: Limit, stretch: [Entry], next: Entry) -> [Entry] {
+  is_forgotten = next.follows_gap and not is_episode(limit, stretch)
   if stretch.size > 0
       and not is_forgotten
       and not shows_recovery(limit, limit.warning, stretch, next) {
@@ -148,17 +149,17 @@ spec fn next_stretch(limit: Limit, stretch: [Reading], next: Reading) -> [Readin
   if breaches(limit.side, limit.warning, next) { [next] } else { [] }
 }
 
-spec fn closes_episode(limit: Limit, stretch: [Reading], next: Reading) -> Bool {
+spec fn closes_episode(limit: Limit, stretch: [Entry], next: Entry) -> Bool {
   is_episode(limit, stretch) and shows_recovery(limit, limit.warning, stretch, next)
 }
 
 // The reading that closes an episode is part of it, unless it begins the next breach.
-spec fn closed_stretch(limit: Limit, stretch: [Reading], next: Reading) -> [Reading] {
+spec fn closed_stretch(limit: Limit, stretch: [Entry], next: Entry) -> [Entry] {
   if breaches(limit.side, limit.warning, next) { stretch } else { stretch + [next] }
 }
 
 // Whether these are all of the episodes that the readings have closed, in order.
-spec fn are_closed_episodes(limit: Limit, episodes: [Episode], readings: [Reading]) -> Bool {
+spec fn are_closed_episodes(limit: Limit, episodes: [Episode], readings: [Entry]) -> Bool {
   last = readings.last() else return episodes.is_empty()
   earlier = readings[..readings.size - 1]
   stretch = open_stretch(limit, earlier)
@@ -172,7 +173,7 @@ spec fn are_closed_episodes(limit: Limit, episodes: [Episode], readings: [Readin
 }
 
 // The same, followed by the episode that's still open if there is one.
-spec fn are_all_episodes(limit: Limit, episodes: [Episode], readings: [Reading]) -> Bool {
+spec fn are_all_episodes(limit: Limit, episodes: [Episode], readings: [Entry]) -> Bool {
   stretch = open_stretch(limit, readings)
   if not is_episode(limit, stretch) { return are_closed_episodes(limit, episodes, readings) }
   episodes.last() is some(episode)
@@ -182,9 +183,9 @@ spec fn are_all_episodes(limit: Limit, episodes: [Episode], readings: [Reading])
 
 // The rest says how a monitor's fields sum up its stretch.
 
-spec fn Monitor.stretch(self) -> [Reading] { open_stretch(@limit, @readings) }
+spec fn Monitor.stretch(self) -> [Entry] { open_stretch(@levels(), @readings) }
 
-spec fn is_timed_by(limit: Limit, level: Level, breach: Breach?, stretch: [Reading]) -> Bool {
+spec fn is_timed_by(limit: Limit, level: Level, breach: Breach?, stretch: [Entry]) -> Bool {
   time = time_in_breach(limit, level, stretch)
   timed = breach else return time is none
   last = stretch.last() else return false
@@ -197,7 +198,7 @@ spec fn is_timed_by(limit: Limit, level: Level, breach: Breach?, stretch: [Readi
     and (timed.recovered_at else last.at) <= last.at
 }
 
-spec fn Candidate.sums_up(self, limit: Limit, stretch: [Reading]) -> Bool {
+spec fn Candidate.sums_up(self, limit: Limit, stretch: [Entry]) -> Bool {
   opaque  // This shortens the proof of `Monitor.add`.
 
   stretch.first() is some(first)
@@ -217,6 +218,6 @@ spec fn Candidate.sums_up(self, limit: Limit, stretch: [Reading]) -> Bool {
     })
     and is_peak(limit.side, @peak, stretch)
     and @excess.units == total_excess(limit, stretch)
-    and @gap_time.micros() == time_in_gaps(limit, stretch)
+    and @gap_time.micros() == time_in_gaps(stretch)
     and @unobserved.micros() == time_unobserved(limit, stretch)
 }

@@ -6,7 +6,7 @@ proof fn alarm_stays_on(
   limit: Limit,
   severity: Severity,
   level: Level,
-  readings: [Reading],
+  readings: [Entry],
   from: Int,
   stop: Int,
 ) {
@@ -34,7 +34,7 @@ proof fn alarm_stays_on(
   }
 }
 
-proof fn due_alarm_is_on(limit: Limit, severity: Severity, readings: [Reading]) {
+proof fn due_alarm_is_on(limit: Limit, severity: Severity, readings: [Entry]) {
   require is_sound(limit), in_time_order(readings)
 
   spec now = severity_of(limit, open_stretch(limit, readings))
@@ -55,7 +55,7 @@ proof fn due_alarm_is_on(limit: Limit, severity: Severity, readings: [Reading]) 
 }
 
 // While a run is critical, any recovery that cleared came before the last confirmation.
-proof fn cleared_before_confirmed(limit: Limit, level: Level, run: [Reading], from: Int, to: Int) {
+proof fn cleared_before_confirmed(limit: Limit, level: Level, run: [Entry], from: Int, to: Int) {
   require is_sound(limit), limit.critical == level, in_time_order(run), is_critical(limit, run)
   require is_lasting_recovery(limit, level, run, from, to), recovers(limit.side, level, run[to])
 
@@ -74,13 +74,13 @@ proof fn cleared_before_confirmed(limit: Limit, level: Level, run: [Reading], fr
   }
 }
 
-proof fn critical_has_lasted(limit: Limit, run: [Reading]) {
+proof fn critical_has_lasted(limit: Limit, run: [Entry]) {
   claim if is_critical(limit, run) { was_critical(limit, run) }
 
   if run.size > 0 { critical_has_lasted(limit, without_last(run)) }
 }
 
-proof fn critical_alarm_is_warranted(limit: Limit, readings: [Reading]) {
+proof fn critical_alarm_is_warranted(limit: Limit, readings: [Entry]) {
   require is_sound(limit), in_time_order(readings)
 
   spec stretch = open_stretch(limit, readings)
@@ -109,7 +109,7 @@ proof fn critical_alarm_is_warranted(limit: Limit, readings: [Reading]) {
   prove not has_cleared(limit, level, readings, offset + stop)
 }
 
-proof fn all_clear_ends_stretch(limit: Limit, readings: [Reading]) {
+proof fn all_clear_ends_stretch(limit: Limit, readings: [Entry]) {
   require is_sound(limit), in_time_order(readings)
 
   claim if is_all_clear(limit, readings) { open_stretch(limit, readings).is_empty() }

@@ -2,7 +2,7 @@
 
 part of excursions
 
-proof fn time_in_breach_is_positive(limit: Limit, level: Level, run: [Reading]) {
+proof fn time_in_breach_is_positive(limit: Limit, level: Level, run: [Entry]) {
   require in_time_order(run)
 
   claim if time_in_breach(limit, level, run) is some(time) { time >= 0 }
@@ -11,7 +11,7 @@ proof fn time_in_breach_is_positive(limit: Limit, level: Level, run: [Reading]) 
 }
 
 // A recovery from the warning level is one from the critical level too.
-proof fn recoveries_nest(limit: Limit, severity: Severity, level: Level, run: [Reading]) {
+proof fn recoveries_nest(limit: Limit, severity: Severity, level: Level, run: [Entry]) {
   require is_sound(limit), level_for(limit, severity) == level, in_time_order(run)
 
   claim if recovery_start(limit.side, limit.warning, run) is some(outer) {
@@ -29,13 +29,13 @@ proof fn breach_is_counted(
   limit: Limit,
   severity: Severity,
   level: Level,
-  readings: [Reading],
+  readings: [Entry],
   from: Int,
 ) {
   require is_sound(limit), level_for(limit, severity) == level, in_time_order(readings)
   require 0 <= from < readings.size, breaches(limit.side, level, readings[from])
   require not has_lasting_recovery(limit, level, readings[from..])
-  require not has_gap(limit, readings[from..])
+  require not has_gap(readings[from..])
 
   spec stretch = open_stretch(limit, readings)
   spec run = readings[from..]
@@ -67,7 +67,7 @@ proof fn breach_stays_covered(
   severity: Severity,
   level: Level,
   episodes: [Episode],
-  readings: [Reading],
+  readings: [Entry],
   from: Int,
   stop: Int,
 ) {
@@ -103,7 +103,7 @@ proof fn breaches_are_covered(
   limit: Limit,
   severity: Severity,
   episodes: [Episode],
-  readings: [Reading],
+  readings: [Entry],
 ) {
   require is_sound(limit), in_time_order(readings), are_all_episodes(limit, episodes, readings)
 

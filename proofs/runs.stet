@@ -2,7 +2,7 @@
 
 part of excursions
 
-proof fn out_until_recovery(side: Side, level: Level, run: [Reading]) {
+proof fn out_until_recovery(side: Side, level: Level, run: [Entry]) {
   require is_sound_level(side, level), run.size > 0, breaches(side, level, run[0])
 
   claim is_out(side, level, run) == (recovery_start(side, level, run) is none)
@@ -10,7 +10,7 @@ proof fn out_until_recovery(side: Side, level: Level, run: [Reading]) {
   if run.size > 1 { out_until_recovery(side, level, without_last(run)) }
 }
 
-proof fn time_out_grows(side: Side, level: Level, run: [Reading]) {
+proof fn time_out_grows(side: Side, level: Level, run: [Entry]) {
   require is_sound_level(side, level), run.size > 0, breaches(side, level, run[0])
 
   spec earlier = without_last(run)
@@ -38,7 +38,7 @@ proof fn time_out_grows(side: Side, level: Level, run: [Reading]) {
 }
 
 // Returns the position of the reading that began the last recovery, which must be under way.
-spec fn recovery_position(side: Side, level: Level, run: [Reading]) -> Int {
+spec fn recovery_position(side: Side, level: Level, run: [Entry]) -> Int {
   claim if recovery_start(side, level, run) is some(since) {
     0 <= result < run.size
       and run[result].at == since
@@ -52,7 +52,7 @@ spec fn recovery_position(side: Side, level: Level, run: [Reading]) -> Int {
   recovery_position(side, level, earlier)
 }
 
-proof fn recovery_began_by(side: Side, level: Level, run: [Reading], from: Int) {
+proof fn recovery_began_by(side: Side, level: Level, run: [Entry], from: Int) {
   require in_time_order(run), 0 <= from < run.size, recovers(side, level, run[from])
   require every i in from..run.size { not breaches(side, level, run[i]) }
 
@@ -66,7 +66,7 @@ proof fn recovery_began_by(side: Side, level: Level, run: [Reading], from: Int) 
 }
 
 // Whether a recovery has lasted by the time of the next reading, even if that one is wandering.
-spec fn outlasts(limit: Limit, level: Level, run: [Reading], next: Reading) -> Bool {
+spec fn outlasts(limit: Limit, level: Level, run: [Entry], next: Entry) -> Bool {
   if recovery_start(limit.side, level, run) is some(since) {
     return next.at - since >= limit.min_recovery
   }
@@ -74,7 +74,7 @@ spec fn outlasts(limit: Limit, level: Level, run: [Reading], next: Reading) -> B
   recovers(limit.side, level, next) and limit.min_recovery <= 0s
 }
 
-proof fn lasting_recovery_grows(limit: Limit, level: Level, run: [Reading]) {
+proof fn lasting_recovery_grows(limit: Limit, level: Level, run: [Entry]) {
   require in_time_order(run), run.size > 0
 
   spec earlier = without_last(run)

@@ -2,7 +2,7 @@
 
 part of excursions
 
-proof fn closed_episodes_are_past(limit: Limit, episodes: [Episode], readings: [Reading]) {
+proof fn closed_episodes_are_past(limit: Limit, episodes: [Episode], readings: [Entry]) {
   require is_sound(limit), in_time_order(readings), are_closed_episodes(limit, episodes, readings)
   claim every episode in episodes {
     episode.end is some(end) and readings.last() is some(last) and end <= last.at
@@ -20,7 +20,7 @@ proof fn closed_episodes_are_past(limit: Limit, episodes: [Episode], readings: [
 proof fn recovery_is_avoided(
   limit: Limit,
   episodes: [Episode],
-  readings: [Reading],
+  readings: [Entry],
   from: Int,
   until: Moment,
 ) {
@@ -50,7 +50,7 @@ proof fn recovery_is_avoided(
   }
 }
 
-proof fn recoveries_split(limit: Limit, episodes: [Episode], readings: [Reading]) {
+proof fn recoveries_split(limit: Limit, episodes: [Episode], readings: [Entry]) {
   require is_sound(limit), in_time_order(readings), are_all_episodes(limit, episodes, readings)
   claim splits_at_recoveries(limit, episodes, readings)
 

@@ -2,40 +2,36 @@
 
 part of excursions
 
-proof fn gap_time_grows(limit: Limit, readings: [Reading], start: Moment, end: Moment?) {
+proof fn gap_time_grows(readings: [Entry], start: Moment, end: Moment?) {
   require readings.size > 1
 
-  spec gap = Gap { before: readings[readings.size - 2], after: readings[readings.size - 1] }
+  spec last = readings[readings.size - 1]
+  spec gap = Gap { before: readings[readings.size - 2].reading(), after: last.reading() }
 
-  claim gap_time_within(limit, readings, start, end)
-    == gap_time_within(limit, without_last(readings), start, end)
-      + if is_gap(limit.max_silence, gap.before.at, gap.after.at) {
-        length_within(gap, start, end)
-      } else {
-        0
-      }
+  claim gap_time_within(readings, start, end)
+    == gap_time_within(without_last(readings), start, end)
+      + if last.follows_gap { length_within(gap, start, end) } else { 0 }
 }
 
 // No gap reaches past the last reading.
-proof fn gaps_are_past(limit: Limit, readings: [Reading], start: Moment, now: Moment) {
+proof fn gaps_are_past(limit: Limit, readings: [Entry], start: Moment, now: Moment) {
   require is_sound(limit), in_time_order(readings), readings.last() is some(last) and last.at <= now
 
-  claim gap_time_within(limit, readings, now, none) == 0
-  claim gap_time_within(limit, readings, start, now)
-    == gap_time_within(limit, readings, start, none)
+  claim gap_time_within(readings, now, none) == 0
+  claim gap_time_within(readings, start, now) == gap_time_within(readings, start, none)
 
   if readings.size > 1 { gaps_are_past(limit, without_last(readings), start, now) }
 }
 
-proof fn gaps_are_counted(limit: Limit, readings: [Reading], from: Int) {
+proof fn gaps_are_counted(limit: Limit, readings: [Entry], from: Int) {
   require is_sound(limit), in_time_order(readings), 0 <= from < readings.size
 
   spec run = readings[from..]
   spec start = readings[from].at
   spec end = recovery_start(limit.side, limit.warning, run)
 
-  claim time_in_gaps(limit, run) == gap_time_within(limit, readings, start, none)
-  claim time_unobserved(limit, run) == gap_time_within(limit, readings, start, end)
+  claim time_in_gaps(run) == gap_time_within(readings, start, none)
+  claim time_unobserved(limit, run) == gap_time_within(readings, start, end)
 
   decreases readings.size
 
@@ -43,7 +39,7 @@ proof fn gaps_are_counted(limit: Limit, readings: [Reading], from: Int) {
   if run.size > 1 {
     gaps_are_counted(limit, without_last(readings), from)
     recovery_is_past(limit.side, limit.warning, without_last(run))
-    gap_time_grows(limit, readings, start, none)
+    gap_time_grows(readings, start, none)
   }
 }
 
@@ -53,7 +49,7 @@ proof fn product_grows(furthest: Int, distance: Int, so_far: Int, step: Int) {
   claim furthest * so_far + distance * step <= furthest * (so_far + step)
 }
 
-proof fn excess_is_bounded(limit: Limit, run: [Reading], furthest: Int) {
+proof fn excess_is_bounded(limit: Limit, run: [Entry], furthest: Int) {
   require is_sound(limit), in_time_order(run), run.size > 0, furthest >= 0
   require every reading in run {
     past(limit.side, reading.value, limit.warning.trigger) <= furthest
@@ -63,7 +59,7 @@ proof fn excess_is_bounded(limit: Limit, run: [Reading], furthest: Int) {
   spec now = run[run.size - 1].at
   spec end = recovery_start(limit.side, limit.warning, run) else now
 
-  claim total_excess(limit, run) <= furthest * (now.micros() - start - time_in_gaps(limit, run))
+  claim total_excess(limit, run) <= furthest * (now.micros() - start - time_in_gaps(run))
   claim total_excess(limit, run) <= furthest * (end.micros() - start - time_unobserved(limit, run))
 
   decreases run.size
@@ -74,18 +70,13 @@ proof fn excess_is_bounded(limit: Limit, run: [Reading], furthest: Int) {
     product_grows(
       furthest,
       max(past(limit.side, held.value, limit.warning.trigger), 0),
-      held.at.micros() - start - time_in_gaps(limit, without_last(run)),
+      held.at.micros() - start - time_in_gaps(without_last(run)),
       now.micros() - held.at.micros(),
     )
   }
 }
 
-proof fn latest_episode_is_observed(
-  limit: Limit,
-  episode: Episode,
-  readings: [Reading],
-  from: Int,
-) {
+proof fn latest_episode_is_observed(limit: Limit, episode: Episode, readings: [Entry], from: Int) {
   require is_sound(limit), in_time_order(readings), 0 <= from < readings.size
   require describes(limit, episode, readings[from..])
 
@@ -96,7 +87,7 @@ proof fn latest_episode_is_observed(
   excess_is_bounded(limit, readings[from..], furthest)
 }
 
-proof fn closed_episodes_are_observed(limit: Limit, episodes: [Episode], readings: [Reading]) {
+proof fn closed_episodes_are_observed(limit: Limit, episodes: [Episode], readings: [Entry]) {
   require is_sound(limit), in_time_order(readings), are_closed_episodes(limit, episodes, readings)
 
   claim every episode in episodes { counts_only_observed(limit, episode, readings) }
@@ -123,7 +114,7 @@ proof fn closed_episodes_are_observed(limit: Limit, episodes: [Episode], reading
   }
 }
 
-proof fn open_episode_is_observed(limit: Limit, episode: Episode, readings: [Reading]) {
+proof fn open_episode_is_observed(limit: Limit, episode: Episode, readings: [Entry]) {
   spec stretch = open_stretch(limit, readings)
 
   require is_sound(limit), in_time_order(readings), describes(limit, episode, stretch)
@@ -134,7 +125,7 @@ proof fn open_episode_is_observed(limit: Limit, episode: Episode, readings: [Rea
   latest_episode_is_observed(limit, episode, readings, readings.size - stretch.size)
 }
 
-proof fn episodes_are_observed(limit: Limit, episodes: [Episode], readings: [Reading]) {
+proof fn episodes_are_observed(limit: Limit, episodes: [Episode], readings: [Entry]) {
   require is_sound(limit), in_time_order(readings), are_all_episodes(limit, episodes, readings)
 
   claim every episode in episodes { counts_only_observed(limit, episode, readings) }

@@ -3,25 +3,25 @@
 part of excursions
 
 // Returns the position of the reading that `time_in_breach` counts from.
-spec fn breach_position(limit: Limit, level: Level, run: [Reading]) -> Int {
+spec fn breach_position(limit: Limit, level: Level, run: [Entry]) -> Int {
   last = run.last() else return 0
   earlier = run[..run.size - 1]
   is_joined = time_in_breach(limit, level, earlier) is not none
-    and not follows_gap(limit, earlier, last)
+    and not last.follows_gap
     and not shows_recovery(limit, level, earlier, last)
   if is_joined { breach_position(limit, level, earlier) } else { earlier.size }
 }
 
 // All of the time that's counted was spent out. A recovery in it can only have lasted if the
 // readings have been wandering since, and then the next one that isn't stops the count.
-proof fn counted_time_is_out(limit: Limit, level: Level, run: [Reading]) {
+proof fn counted_time_is_out(limit: Limit, level: Level, run: [Entry]) {
   require is_sound_level(limit.side, level), limit.min_recovery >= 0s, in_time_order(run)
   require time_in_breach(limit, level, run) is not none
 
   spec from = breach_position(limit, level, run)
 
   claim 0 <= from < run.size and breaches(limit.side, level, run[from])
-  claim not has_gap(limit, run[from..])
+  claim not has_gap(run[from..])
   claim time_in_breach(limit, level, run) == time_out(limit.side, level, run[from..])
   claim recovery_start(limit.side, level, run[from..]) == recovery_start(limit.side, level, run)
   claim if has_lasting_recovery(limit, level, run[from..]) {
@@ -40,7 +40,7 @@ proof fn counted_time_is_out(limit: Limit, level: Level, run: [Reading]) {
   lasting_recovery_grows(limit, level, run[from..])
 }
 
-proof fn confirmed_breach_lasted(limit: Limit, level: Level, run: [Reading]) {
+proof fn confirmed_breach_lasted(limit: Limit, level: Level, run: [Entry]) {
   require is_sound_level(limit.side, level), limit.min_recovery >= 0s, in_time_order(run)
   require confirms(limit, level, run)
 
@@ -52,7 +52,7 @@ proof fn confirmed_breach_lasted(limit: Limit, level: Level, run: [Reading]) {
 }
 
 // Returns the size of the run up to the last reading that confirmed a breach.
-spec fn confirmed_size(limit: Limit, level: Level, run: [Reading]) -> Int {
+spec fn confirmed_size(limit: Limit, level: Level, run: [Entry]) -> Int {
   claim 0 <= result <= run.size
   claim if has_lasted(limit, level, run) { confirms(limit, level, run[..result]) }
 
@@ -60,7 +60,7 @@ spec fn confirmed_size(limit: Limit, level: Level, run: [Reading]) -> Int {
   confirmed_size(limit, level, run[..run.size - 1])
 }
 
-proof fn stretch_is_warranted(limit: Limit, episode: Episode, stretch: [Reading]) {
+proof fn stretch_is_warranted(limit: Limit, episode: Episode, stretch: [Entry]) {
   require is_sound(limit), in_time_order(stretch)
   require is_episode(limit, stretch), describes(limit, episode, stretch)
 
@@ -80,13 +80,13 @@ proof fn stretch_is_warranted(limit: Limit, episode: Episode, stretch: [Reading]
   prove covers(episode, episode.worst, stretch[from..stop])
 }
 
-proof fn warranted_by_part(limit: Limit, episode: Episode, readings: [Reading], a: Int, b: Int) {
+proof fn warranted_by_part(limit: Limit, episode: Episode, readings: [Entry], a: Int, b: Int) {
   require 0 <= a <= b <= readings.size, is_warranted(limit, episode, readings[a..b])
 
   claim is_warranted(limit, episode, readings)
 }
 
-proof fn closed_episodes_are_warranted(limit: Limit, episodes: [Episode], readings: [Reading]) {
+proof fn closed_episodes_are_warranted(limit: Limit, episodes: [Episode], readings: [Entry]) {
   require is_sound(limit), in_time_order(readings), are_closed_episodes(limit, episodes, readings)
 
   claim every episode in episodes { is_warranted(limit, episode, readings) }
@@ -109,7 +109,7 @@ proof fn closed_episodes_are_warranted(limit: Limit, episodes: [Episode], readin
   }
 }
 
-proof fn open_episode_is_warranted(limit: Limit, episode: Episode, readings: [Reading]) {
+proof fn open_episode_is_warranted(limit: Limit, episode: Episode, readings: [Entry]) {
   spec stretch = open_stretch(limit, readings)
 
   require is_sound(limit), in_time_order(readings)
@@ -122,7 +122,7 @@ proof fn open_episode_is_warranted(limit: Limit, episode: Episode, readings: [Re
   warranted_by_part(limit, episode, readings, readings.size - stretch.size, readings.size)
 }
 
-proof fn episodes_are_warranted(limit: Limit, episodes: [Episode], readings: [Reading]) {
+proof fn episodes_are_warranted(limit: Limit, episodes: [Episode], readings: [Entry]) {
   require is_sound(limit), in_time_order(readings), are_all_episodes(limit, episodes, readings)
 
   claim every episode in episodes { is_warranted(limit, episode, readings) }
