@@ -216,8 +216,8 @@ And however often a monitor's limit is changed:
   already in force does nothing either.
 - A change of only `max_silence` reports nothing, and leaves the open episode, the level and all
   that's being timed as they were.
-- Any other change closes the open episode, if there is one, and reports nothing else. No later
-  episode starts before the time that one runs to.
+- Any other change closes the open episode, if there is one, and reports nothing else.
+- No episode starts before the time that the one ahead of it runs to (proved.stet).
 - If you call `finish`, each episode is closed exactly once, and telling the time changes no
   episode, level or gap (proved.stet).
 - The latest reading and a reported silence are kept. A wait for a reading is reported as a gap,

@@ -1,7 +1,7 @@
 // This file is only here for its proofs. The package's users can't import it.
 import ./excursions {
-  Event, Gap, Limit, Monitor, Reading, entries_of, find_gaps, gaps_of, is_no_longer, is_shorter_of,
-  is_sound, leads_to, levels_of, never_goes_back,
+  Episode, Event, Gap, Limit, Monitor, Reading, entries_of, find_gaps, gaps_of, is_no_longer,
+  is_shorter_of, is_sound, leads_to, levels_of, never_goes_back,
 }
 
 pub type Call = add(Reading) | tick(Moment) | change_limit(Limit)
@@ -221,4 +221,38 @@ pub fn no_reading_is_judged_again(
   }
 
   true
+}
+
+// Makes any calls, and returns false if an episode starts before the time that the one ahead of it
+// runs to, or runs to a time before its own start.
+pub fn no_episodes_overlap(limit: Limit, calls: [Call]) -> Bool {
+  claim succeeds == is_sound(limit)
+  claim if succeeds { result }
+
+  var monitor = Monitor.new(limit), ahead: Episode? = none
+  for call in calls {
+    invariant if ahead is some(earlier) {
+      monitor.earliest_start() is some(at) and earlier.runs_to() <= at
+    }
+
+    events = match call {
+      :add(reading) => monitor.add(reading) catch _ { continue }
+      :tick(now) => monitor.tick(now)
+      :change_limit(next) => monitor.change_limit(next) catch _ { continue }
+    }
+
+    // A call closes at most one episode.
+    if closing(events) is some(:closed(episode)) {
+      if not comes_after(episode, ahead) { return false }
+      ahead = episode
+    }
+
+    if monitor.current() is some(open) and not comes_after(open, ahead) { return false }
+  }
+
+  true
+}
+
+fn comes_after(episode: Episode, ahead: Episode?) -> Bool {
+  (ahead?.runs_to() else episode.start) <= episode.start <= episode.runs_to()
 }
