@@ -240,7 +240,7 @@ And however often a monitor's limit is changed:
 the conversion by `to_float`, that JSON reads back equal, that episodes saved by earlier versions
 open, and the examples above, which a script runs from a new project. The tests also compare the
 package with a slow model at every call, and run a year of one-second readings: plain, with outages,
-and with changes of limit. That a monitor takes constant memory, and constant time for each call,
-was only measured by hand, up to 150 million readings, as many changes and 300 million ticks.
+with repeats and with changes of limit. That a monitor takes constant memory, and constant time for
+each call, was only measured by hand, up to 150 million readings, and as many changes and ticks.
 
 **Checked at run time:** `to_float` panics if its unit isn't positive.
