@@ -3,6 +3,11 @@ The examples are (minute, °C). The warning is above -18 for 10 minutes, and rec
 is above -10 for 5 minutes, and recovers at -12. A recovery has to last 10 minutes. There's no
 longest silence unless one is given.
 
+## Open questions about the spec
+- **How far does an episode run if it was saved with no end, before episodes said so?** Its latest
+  reading wasn't kept. Here it opens, and runs to its peak, the last time that it's known to have
+  reached. So (0, -16) (10, -17), saved then, runs to 0.
+
 ## Rules that must always hold
 A breach, a recovery and an episode each belong to one limit, and to the readings given under it.
 For that, a limit with another longest silence is still the same limit.

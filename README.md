@@ -83,8 +83,9 @@ to confirm once, by `stet accept … :same`, that old data reads as it did. It d
 - The **peak** is the reading furthest beyond the limit, or the first of several. The **excess** is
   the distance beyond the warning trigger multiplied by time, with each reading held until the next.
 
-Time alone never moves an episode on. If your sensor reports only changes, repeat its last value on a timer.
-If its clock can jump ahead, check each time first, since every earlier one is refused after that.
+Time alone never moves an episode on. If your sensor reports only changes, give its last value with a
+new time on a timer, but only while you know that it's alive, or its outages are hidden. If its clock
+can jump ahead, check each time first, since every earlier one is refused after that.
 
 ## Gaps
 There's a **gap** between two consecutive accepted readings that are more than `max_silence` apart.
