@@ -225,7 +225,7 @@ And however often a monitor's limit is changed:
   once, just if it's too long for one of the limits that were in force during it. A monitor that's
   told a time that late is silent (proved.stet).
 
-**Where the proofs stop.** NOTES.md has the rules behind these.
+**Where the proofs stop.**
 - A breach is measured to its last breaching reading. One that only reaches `min_duration` in the
   silence or the wandering after that isn't reported, or if it's critical, doesn't raise the level.
 - A breach can't last across a gap. So if the readings are always more than `max_silence` apart, a

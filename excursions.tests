@@ -252,7 +252,7 @@ test "a whole series is refused if it's unsorted or its limit is bad" {
   expect find_episodes(Limit { ..freezer, side: :below }, []) fails BadLimit.recovery_beyond_trigger
 }
 
-// The rest show rules from NOTES.md that may surprise a user, for a limit with no longest silence.
+// The rest show rules that may surprise a user, for a limit with no longest silence.
 
 const watchful = Limit {
   ..freezer,
