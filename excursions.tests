@@ -1,73 +1,54 @@
-const freezer = Limit {
+import ./tests/helpers { minute, reading, story, summary }
+
+// It has no critical level and no longest silence, and any recovery ends a breach.
+const warning_only = Limit {
   side: :above,
   warning: Level { trigger: -18, recovery: -20, min_duration: 10m },
 }
 
-fn minute(n: Int) -> Moment { Moment.epoch() + n * 1m }
-
-fn reading(n: Int, value: Value) -> Reading { Reading { at: minute(n), value } }
-
-fn span(episode: Episode) -> Text {
-  end = episode.end.map(at => "{at.seconds() / 60}") else ""
-  mark = if episode.worst == :critical { " critical" } else { "" }
-  "{episode.start.seconds() / 60}..{end}{mark}"
-}
-
-// Feeds in (minute, value) pairs, and tells what happened at which minute.
-fn story(limit: Limit, series: [(Int, Value)]) -> Text {
-  var monitor = Monitor.new(limit), lines = List<Text>()
-  for (n, value) in series {
-    for event in monitor.add(reading(n, value)) {
-      lines.push(match event {
-        :opened(episode) => "{n} opened {span(episode)}"
-        :escalated(_) => "{n} escalated"
-        :eased(_) => "{n} eased"
-        :closed(episode) => "{n} closed {span(episode)}"
-        :silent(_) | :resumed(_) | :withdrawn => panic("these limits have no longest silence")
-      })
-    }
-  }
-
-  if monitor.finish() is some(episode) { lines.push("finished {span(episode)}") }
-  lines.join(", ")
-}
-
 test "an episode opens once it has lasted, and is dated from its first breaching reading" {
-  series: List<(Int, Value)> = [(0, -19), (5, -17), (14, -17), (15, -17), (20, -17), (30, -20)]
-  expect story(freezer, series) == "15 opened 5.., 30 closed 5..30"
+  pairs: List<(Int, Value)> = [(0, -19), (5, -17), (14, -17), (15, -17), (20, -17), (30, -20)]
+  expect story(warning_only, pairs)
+    == ["15 opened 5.. warning", "30 closed 5..30 warning, peak (5, -17), excess 25"]
 }
 
 test "a short breach is forgotten" {
-  expect story(freezer, [(0, -17), (9, -17), (10, -21), (11, -17), (20, -17), (21, -21)]) == ""
+  expect story(warning_only, [(0, -17), (9, -17), (10, -21), (11, -17), (20, -17), (21, -21)]) == []
 }
 
 test "one spike before a long silence isn't an episode" {
-  expect story(freezer, [(0, 30), (600, -21)]) == ""
+  expect story(warning_only, [(0, 30), (600, -21)]) == []
 }
 
 test "with no minimum duration, the first breaching reading opens the episode" {
   limit = Limit { side: :below, warning: Level { trigger: 2, recovery: 3 } }
-  expect story(limit, [(0, 2), (1, 1.9), (2, 2.5), (3, 3)]) == "1 opened 1.., 3 closed 1..3"
+  expect story(limit, [(0, 2), (1, 1.9), (2, 2.5), (3, 3)])
+    == ["1 opened 1.. warning", "3 closed 1..3 warning, peak (1, 1.9), excess 0.1"]
 }
 
 test "wandering opens nothing, even after a breaching reading" {
-  expect story(freezer, [(0, -19), (60, -18), (120, -19)]) == ""
-  expect story(freezer, [(0, -17), (5, -19), (60, -19), (120, -21)]) == ""
+  expect story(warning_only, [(0, -19), (60, -18), (120, -19)]) == []
+  expect story(warning_only, [(0, -17), (5, -19), (60, -19), (120, -21)]) == []
 }
 
 test "a freezer that hovers around its limit has one episode" {
-  series = List.filled_by(200, n => (n, if n % 2 == 0 { Value.units(-17_900_000) } else { -18.1 }))
-  expect story(freezer, series) == "10 opened 0.., finished 0.."
+  pairs = List.filled_by(200, n => (n, if n % 2 == 0 { Value.units(-17_900_000) } else { -18.1 }))
+  expect story(warning_only, pairs)
+    == ["10 opened 0.. warning", "finished 0.. warning, peak (0, -17.9), excess 10"]
 }
 
 test "readings may share a time, and count in the order given" {
   limit = Limit { side: :above, warning: Level { trigger: 0, recovery: 0 } }
-  expect story(limit, [(7, 1), (7, 0), (7, 1)])
-    == "7 opened 7.., 7 closed 7..7, 7 opened 7.., finished 7.."
+  expect story(limit, [(7, 1), (7, 0), (7, 1)]) == [
+    "7 opened 7.. warning",
+    "7 closed 7..7 warning, peak (7, 1), excess 0",
+    "7 opened 7.. warning",
+    "finished 7.. warning, peak (7, 1), excess 0",
+  ]
 }
 
 test "a reading that goes back in time is refused, and changes nothing" {
-  var monitor = Monitor.new(freezer)
+  var monitor = Monitor.new(warning_only)
   _ = monitor.add(reading(0, -17))
   _ = monitor.add(reading(10, -17))
   before = monitor.current()
@@ -78,7 +59,7 @@ test "a reading that goes back in time is refused, and changes nothing" {
 }
 
 test "the refusal of a late reading says which time is whose" {
-  var monitor = Monitor.new(freezer)
+  var monitor = Monitor.new(warning_only)
   _ = monitor.add(reading(10, -17))
   _ = monitor.add(reading(9, -17)) catch refusal {
     expect "{refusal}"
@@ -90,13 +71,13 @@ test "the refusal of a late reading says which time is whose" {
 }
 
 test "a monitor can't be made for a bad limit" {
-  expect Monitor.new(Limit { ..freezer, side: :below }) fails :recovery_beyond_trigger
+  expect Monitor.new(Limit { ..warning_only, side: :below }) fails :recovery_beyond_trigger
 }
 
-const patient = Limit { ..freezer, min_recovery: 30m }
+const patient = Limit { ..warning_only, min_recovery: 30m }
 
 test "a brief recovery is joined, and a lasting one closes the episode as of when it began" {
-  series: List<(Int, Value)> = [
+  pairs: List<(Int, Value)> = [
     (0, -17),
     (10, -17),
     (20, -21),
@@ -105,30 +86,39 @@ test "a brief recovery is joined, and a lasting one closes the episode as of whe
     (79, -21),
     (80, -21),
   ]
-  expect story(patient, series) == "10 opened 0.., 80 closed 0..50"
+  expect story(patient, pairs)
+    == ["10 opened 0.. warning", "80 closed 0..50 warning, peak (0, -17), excess 21"]
 }
 
 test "a breach after a lasting recovery is a new episode" {
-  series: List<(Int, Value)> = [(0, -17), (10, -17), (20, -21), (50, -17), (60, -17)]
-  expect story(patient, series) == "10 opened 0.., 50 closed 0..20, 60 opened 50.., finished 50.."
+  pairs: List<(Int, Value)> = [(0, -17), (10, -17), (20, -21), (50, -17), (60, -17)]
+  expect story(patient, pairs) == [
+    "10 opened 0.. warning",
+    "50 closed 0..20 warning, peak (0, -17), excess 20",
+    "60 opened 50.. warning",
+    "finished 50.. warning, peak (50, -17), excess 10",
+  ]
 }
 
 test "short breaches add up when only brief recoveries part them" {
-  series: List<(Int, Value)> = [(0, -17), (6, -21), (7, -17), (10, -17), (11, -17)]
-  expect story(patient, series) == "11 opened 0.., finished 0.."
+  pairs: List<(Int, Value)> = [(0, -17), (6, -21), (7, -17), (10, -17), (11, -17)]
+  expect story(patient, pairs)
+    == ["11 opened 0.. warning", "finished 0.. warning, peak (0, -17), excess 10"]
 }
 
 test "the recovery between two spikes doesn't count as time in breach" {
-  expect story(patient, [(0, -17), (1, -21), (25, -17), (26, -21), (99, -21)]) == ""
+  expect story(patient, [(0, -17), (1, -21), (25, -17), (26, -21), (99, -21)]) == []
 }
 
 test "wandering after a recovery neither closes the episode nor restarts the recovery" {
-  series: List<(Int, Value)> = [(0, -17), (10, -17), (20, -21), (25, -19), (500, -19), (501, -21)]
-  expect story(patient, series) == "10 opened 0.., 501 closed 0..20"
+  pairs: List<(Int, Value)> = [(0, -17), (10, -17), (20, -21), (25, -19), (500, -19), (501, -21)]
+  expect story(patient, pairs)
+    == ["10 opened 0.. warning", "501 closed 0..20 warning, peak (0, -17), excess 20"]
 }
 
 test "a series that stops during a brief recovery ends its episode there" {
-  expect story(patient, [(0, -17), (10, -17), (20, -21)]) == "10 opened 0.., finished 0..20"
+  expect story(patient, [(0, -17), (10, -17), (20, -21)])
+    == ["10 opened 0.. warning", "finished 0..20 warning, peak (0, -17), excess 20"]
 }
 
 // Returns the one episode of a series, which must stay open to the end.
@@ -155,7 +145,7 @@ test "the peak and the excess include the time before confirmation, and every jo
 
 test "a forgotten spike leaves nothing in the next episode" {
   readings = [reading(0, 20), reading(1, -21), reading(2, -17), reading(12, -16)]
-  episode = last_episode(freezer, readings)
+  episode = last_episode(warning_only, readings)
   expect episode.peak == reading(12, -16) and episode.excess.to_float(1m) == 10.0
 }
 
@@ -189,7 +179,7 @@ const nested = Limit {
 }
 
 test "an episode escalates and eases by the critical level's own recovery, and keeps its worst" {
-  series: List<(Int, Value)> = [
+  pairs: List<(Int, Value)> = [
     (0, -17),
     (10, -9),
     (12, -9),
@@ -201,18 +191,27 @@ test "an episode escalates and eases by the critical level's own recovery, and k
     (122, -21),
   ]
 
-  expect story(nested, series) == "10 opened 0.., 12 escalated, 91 eased, 122 closed 0..92 critical"
+  expect story(nested, pairs) == [
+    "10 opened 0.. warning",
+    "12 escalated",
+    "91 eased",
+    "122 closed 0..92 critical, peak (10, -9), excess 559",
+  ]
 }
 
 test "a critical breach opens the episode early, dated from the first warning reading" {
   expect story(nested, [(0, -17), (1, -9), (3, -9)])
-    == "3 opened 0.. critical, 3 escalated, finished 0.. critical"
+    == ["3 opened 0.. critical", "3 escalated", "finished 0.. critical, peak (1, -9), excess 19"]
 }
 
 test "an episode that opened as critical stays open when it eases" {
   limit = Limit { ..nested, min_recovery: 0s }
-  expect story(limit, [(0, -9), (2, -9), (3, -17), (4, -20)])
-    == "2 opened 0.. critical, 2 escalated, 3 eased, 4 closed 0..4 critical"
+  expect story(limit, [(0, -9), (2, -9), (3, -17), (4, -20)]) == [
+    "2 opened 0.. critical",
+    "2 escalated",
+    "3 eased",
+    "4 closed 0..4 critical, peak (0, -9), excess 28",
+  ]
 }
 
 test "a short critical spike is the peak, but not the worst level" {
@@ -222,7 +221,7 @@ test "a short critical spike is the peak, but not the worst level" {
 
 test "a critical reading never eases an episode" {
   expect story(nested, [(0, -9), (2, -9), (3, -15), (300, -9)])
-    == "2 opened 0.. critical, 2 escalated, finished 0.. critical"
+    == ["2 opened 0.. critical", "2 escalated", "finished 0.. critical, peak (0, -9), excess 918"]
 }
 
 test "the next episode starts as a warning again" {
@@ -243,28 +242,30 @@ test "a whole series gives its closed episodes, and then the one that's still op
     reading(30, -17),
     reading(40, -17),
   ]
-  expect find_episodes(freezer, readings).map(span) == ["0..20", "30.."]
-  expect find_episodes(freezer, []) == []
+  expect find_episodes(warning_only, readings).map(summary)
+    == ["0..20 warning, peak (0, -17), excess 20", "30.. warning, peak (30, -17), excess 10"]
+  expect find_episodes(warning_only, []) == []
 }
 
 test "a whole series is refused if it's unsorted or its limit is bad" {
-  expect find_episodes(freezer, [reading(1, -25), reading(0, -25)]) fails OutOfOrder { .. }
-  expect find_episodes(Limit { ..freezer, side: :below }, []) fails BadLimit.recovery_beyond_trigger
+  expect find_episodes(warning_only, [reading(1, -25), reading(0, -25)]) fails OutOfOrder { .. }
+  bad = Limit { ..warning_only, side: :below }
+  expect find_episodes(bad, []) fails BadLimit.recovery_beyond_trigger
 }
 
 // The rest show rules that may surprise a user, for a limit with no longest silence.
 
 const watchful = Limit {
-  ..freezer,
+  ..warning_only,
   critical: Level { trigger: -10, recovery: -12, min_duration: 5m },
   min_recovery: 10m,
 }
 
 test "the silence before a recovery only counts as a breach if another breach follows soon" {
-  expect story(watchful, [(0, -17), (9, -17), (20, -21), (40, -21)]) == ""
-  expect story(watchful, [(0, 30), (600, -21), (620, -21)]) == ""
+  expect story(watchful, [(0, -17), (9, -17), (20, -21), (40, -21)]) == []
+  expect story(watchful, [(0, 30), (600, -21), (620, -21)]) == []
   expect story(watchful, [(0, 30), (600, -21), (605, -17), (606, -21), (620, -21)])
-    == "605 opened 0.., 620 closed 0..606"
+    == ["605 opened 0.. warning", "620 closed 0..606 warning, peak (0, 30), excess 28801"]
 }
 
 test "a silence after a critical reading counts toward the excess, but not the worst level" {
@@ -274,18 +275,22 @@ test "a silence after a critical reading counts toward the excess, but not the w
 
 test "time spent wandering can make two spikes an episode, or a short recovery a lasting one" {
   expect story(watchful, [(0, -17), (1, -19.9), (600, -17), (601, -21), (620, -21)])
-    == "600 opened 0.., 620 closed 0..601"
-  expect story(watchful, [(0, -17), (10, -17), (11, -20), (12, -18), (21, -17), (31, -17)])
-    == "10 opened 0.., 21 closed 0..11, 31 opened 21.., finished 21.."
+    == ["600 opened 0.. warning", "620 closed 0..601 warning, peak (0, -17), excess 2"]
+  expect story(watchful, [(0, -17), (10, -17), (11, -20), (12, -18), (21, -17), (31, -17)]) == [
+    "10 opened 0.. warning",
+    "21 closed 0..11 warning, peak (0, -17), excess 11",
+    "31 opened 21.. warning",
+    "finished 21.. warning, peak (21, -17), excess 10",
+  ]
 }
 
 test "an episode stays open for as long as the value wanders after its recovery" {
   expect story(watchful, [(0, -17), (10, -17), (11, -21), (30, -19), (9000, -19)])
-    == "10 opened 0.., finished 0..11"
+    == ["10 opened 0.. warning", "finished 0..11 warning, peak (0, -17), excess 11"]
 }
 
 test "a critical spike that ends a lasting recovery keeps the alarm critical, or else closes it" {
-  series: List<(Int, Value)> = [
+  pairs: List<(Int, Value)> = [
     (0, -9),
     (5, -9),
     (10, -15),
@@ -296,10 +301,14 @@ test "a critical spike that ends a lasting recovery keeps the alarm critical, or
     (42, -15),
   ]
 
-  expect story(watchful, series)
-    == "5 opened 0.. critical, 5 escalated, 42 eased, finished 0.. critical"
+  expect story(watchful, pairs) == [
+    "5 opened 0.. critical",
+    "5 escalated",
+    "42 eased",
+    "finished 0.. critical, peak (0, -9), excess 198",
+  ]
   expect story(watchful, [(0, -9), (5, -9), (10, -21), (20, -9)])
-    == "5 opened 0.. critical, 5 escalated, 20 closed 0..10 critical"
+    == ["5 opened 0.. critical", "5 escalated", "20 closed 0..10 critical, peak (0, -9), excess 90"]
 }
 
 test "one reading from the far future is accepted, and the true ones after it are refused" {

@@ -20,12 +20,12 @@ test "the freezer's morning has two episodes, and a third in which the sensor di
   ]
 }
 
-fn reading(minute: Int, value: Value) -> Poll { Poll { at: Moment.epoch() + minute * 1m, value } }
+fn poll(minute: Int, value: Value) -> Poll { Poll { at: Moment.epoch() + minute * 1m, value } }
 
 test "a late reading is logged, and the open episode still closes" {
   var stdout = FakeStdout.new(), log = FakeLog.new()
   with Console = edit stdout, Log = edit log {
-    watch([reading(0, -17), reading(15, -17), reading(14, -17), reading(20, -21), reading(30, -21)])
+    watch([poll(0, -17), poll(15, -17), poll(14, -17), poll(20, -21), poll(30, -21)])
   }
 
   expect stdout.out.utf8_lossy().lines() == [

@@ -6,7 +6,7 @@ test "a tighter limit judges only the readings that come after it" {
   var monitor = Monitor.new(freezer)
   expect feed(edit monitor, [(0, -22), (10, -22)]) == []
   expect monitor.change_limit(ice_cream) == []
-  expect feed(edit monitor, [(15, -22), (20, -22), (25, -22)]) == ["25 opened"]
+  expect feed(edit monitor, [(15, -22), (20, -22), (25, -22)]) == ["25 opened 15.. warning"]
   expect monitor.current().map(summary) == "15.. warning, peak (15, -22), excess 20"
   expect feed(edit monitor, [(30, -27), (35, -27)])
     == ["35 closed 15..30 warning, peak (15, -22), excess 30"]
@@ -73,11 +73,11 @@ test "a limit is refused as it is at the start, and the episode and the silence 
 test "a limit can be changed twice in a row, and to the other side" {
   var monitor = Monitor.new(freezer)
   expect feed(edit monitor, [(0, -16), (15, -16), (20, -22), (30, -22)])
-    == ["15 opened", "30 closed 0..20 warning, peak (0, -16), excess 40"]
+    == ["15 opened 0.. warning", "30 closed 0..20 warning, peak (0, -16), excess 40"]
   expect monitor.change_limit(ice_cream) == []
   expect monitor.change_limit(chiller) == []
   expect feed(edit monitor, [(600, 1), (610, 0)])
-    == ["600 silent (30, -22)", "600 resumed (30, -22) (600, 1)", "610 opened"]
+    == ["600 silent (30, -22)", "600 resumed (30, -22) (600, 1)", "610 opened 600.. warning"]
   expect monitor.current().map(summary) == "600.. warning, peak (610, 0), excess 10"
 }
 
@@ -85,7 +85,7 @@ test "a limit can be changed before the first reading" {
   var monitor = Monitor.new(freezer)
   expect monitor.change_limit(ice_cream) == []
   expect monitor.tick(minute(500)) == []
-  expect feed(edit monitor, [(0, -22), (10, -22)]) == ["10 opened"]
+  expect feed(edit monitor, [(0, -22), (10, -22)]) == ["10 opened 0.. warning"]
   expect monitor.current().map(summary) == "0.. warning, peak (0, -22), excess 20"
 }
 
@@ -97,17 +97,17 @@ fn close_by_change(edit monitor: Monitor, limit: Limit) -> Text {
 
 test "a change closes the open episode once, and the next has nothing of it" {
   var monitor = Monitor.new(freezer)
-  expect feed(edit monitor, [(0, -8), (5, -8)]) == ["5 opened", "5 escalated"]
+  expect feed(edit monitor, [(0, -8), (5, -8)]) == ["5 opened 0.. critical", "5 escalated"]
   expect close_by_change(edit monitor, chiller) == "0.. critical, peak (0, -8), excess 50"
   expect monitor.current() is none and monitor.severity() is none
   expect monitor.change_limit(ice_cream) == []
-  expect feed(edit monitor, [(10, -22), (20, -22)]) == ["20 opened"]
+  expect feed(edit monitor, [(10, -22), (20, -22)]) == ["20 opened 10.. warning"]
   expect monitor.finish().map(summary) == "10.. warning, peak (10, -22), excess 20"
 }
 
 test "an episode that a change closes in a recovery keeps its end" {
   var monitor = Monitor.new(freezer)
-  expect feed(edit monitor, [(0, -16), (15, -16), (20, -22)]) == ["15 opened"]
+  expect feed(edit monitor, [(0, -16), (15, -16), (20, -22)]) == ["15 opened 0.. warning"]
   expect close_by_change(edit monitor, ice_cream) == "0..20 warning, peak (0, -16), excess 40"
   expect monitor.finish() is none
 }
@@ -116,7 +116,7 @@ test "a change to anything but the longest silence forgets a breach that hasn't 
   var monitor = Monitor.new(freezer)
   expect feed(edit monitor, [(0, -15), (14, -15)]) == []
   expect monitor.change_limit(each(ice_cream, Limit { ..freezer, min_recovery: 20m })) == []
-  expect feed(edit monitor, [(15, -16), (24, -16), (30, -16)]) == ["30 opened"]
+  expect feed(edit monitor, [(15, -16), (24, -16), (30, -16)]) == ["30 opened 15.. warning"]
   expect monitor.current()?.start == minute(15) and monitor.current()?.peak == reading(15, -16)
 }
 
@@ -127,7 +127,7 @@ test "giving the same limit again neither hides a breach nor splits an episode" 
     expect monitor.change_limit(freezer) == []
   }
 
-  expect lines == ["15 opened"]
+  expect lines == ["15 opened 0.. warning"]
   expect monitor.finish().map(summary) == "0.. warning, peak (0, -16), excess 60"
 }
 
@@ -180,7 +180,7 @@ test "a gap that only the earlier limit sees confirms no breach of the new one" 
   expect feed(edit monitor, [(0, -22)]) == []
   expect monitor.change_limit(chiller) == []
   expect feed(edit monitor, [(0, 1), (600, 1), (1200, 1)])
-    == ["600 silent (0, 1)", "600 resumed (0, 1) (600, 1)", "1200 opened"]
+    == ["600 silent (0, 1)", "600 resumed (0, 1) (600, 1)", "1200 opened 600.. warning"]
   expect monitor.current().map(summary) == "600.. warning, peak (600, 1), excess 600"
 }
 
@@ -190,7 +190,7 @@ test "a breach carries on through a change of only the longest silence" {
   var monitor = Monitor.new(freezer)
   expect feed(edit monitor, [(0, -16), (14, -16)]) == []
   expect monitor.change_limit(slow_freezer) == []
-  expect feed(edit monitor, [(15, -16)]) == ["15 opened"]
+  expect feed(edit monitor, [(15, -16)]) == ["15 opened 0.. warning"]
   expect monitor.current().map(summary) == "0.. warning, peak (0, -16), excess 30"
   expect feed(edit monitor, [(55, -16)]) == []
   expect monitor.current().map(summary) == "0.. warning, peak (0, -16), excess 110"
@@ -198,7 +198,7 @@ test "a breach carries on through a change of only the longest silence" {
 
 test "an alarm stays on through such changes, and no earlier gap is decided again" {
   var monitor = Monitor.new(freezer)
-  expect feed(edit monitor, [(0, -5), (5, -5)]) == ["5 opened", "5 escalated"]
+  expect feed(edit monitor, [(0, -5), (5, -5)]) == ["5 opened 0.. critical", "5 escalated"]
   expect monitor.change_limit(slow_freezer) == []
   expect monitor.severity() == :critical
   expect feed(edit monitor, [(45, -5), (85, -5)])
@@ -209,7 +209,7 @@ test "an alarm stays on through such changes, and no earlier gap is decided agai
 
 test "a recovery goes on being timed through such a change" {
   var monitor = Monitor.new(freezer)
-  expect feed(edit monitor, [(0, -16), (15, -16), (20, -22)]) == ["15 opened"]
+  expect feed(edit monitor, [(0, -16), (15, -16), (20, -22)]) == ["15 opened 0.. warning"]
   expect monitor.change_limit(each(slow_freezer, Limit { ..freezer, max_silence: none })) == []
   expect feed(edit monitor, [(30, -22)]) == ["30 closed 0..20 warning, peak (0, -16), excess 40"]
 }
@@ -220,11 +220,11 @@ fn extent(episode: Episode) -> (Moment, Moment?, Moment) {
 
 test "an episode runs to its end, or to its latest reading while it has none" {
   var monitor = Monitor.new(freezer)
-  expect feed(edit monitor, [(0, -16), (15, -16)]) == ["15 opened"]
+  expect feed(edit monitor, [(0, -16), (15, -16)]) == ["15 opened 0.. warning"]
   [:closed(first)] = monitor.change_limit(ice_cream) else panic("it didn't close the episode")
   expect extent(first) == (minute(0), none, minute(15))
   expect monitor.change_limit(freezer) == []
-  expect feed(edit monitor, [(20, -16), (35, -16)]) == ["35 opened"]
+  expect feed(edit monitor, [(20, -16), (35, -16)]) == ["35 opened 20.. warning"]
   expect monitor.current().map(extent) == (minute(20), none, minute(35))
   expect feed(edit monitor, [(38, -19)]) == []
   expect monitor.current().map(extent) == (minute(20), none, minute(38))

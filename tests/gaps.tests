@@ -2,9 +2,7 @@
 import excursions {
   BadLimit, Gap, Limit, Monitor, OutOfOrder, Reading, Severity, Value, find_episodes, find_gaps,
 }
-import ./helpers { feed, freezer, minute, reading, summary }
-
-fn series(pairs: [(Int, Value)]) -> List<Reading> { pairs.map(((n, value)) => reading(n, value)) }
+import ./helpers { feed, freezer, minute, reading, series, summary }
 
 fn gap(before: (Int, Value), after: (Int, Value)) -> Gap {
   Gap { before: reading(before.0, before.1), after: reading(after.0, after.1) }
@@ -95,7 +93,7 @@ test "an episode's gaps add up, and the next episode has none of them" {
 
 test "a power cut is reported once, and the alarm stays critical through it" {
   var monitor = Monitor.new(freezer)
-  expect feed(edit monitor, [(0, -8), (5, -8)]) == ["5 opened", "5 escalated"]
+  expect feed(edit monitor, [(0, -8), (5, -8)]) == ["5 opened 0.. critical", "5 escalated"]
   expect monitor.tick(minute(35)) == []
   expect monitor.tick(minute(36)) == [:silent(reading(5, -8))]
   expect monitor.tick(minute(300)) == []
@@ -108,7 +106,7 @@ test "a power cut is reported once, and the alarm stays critical through it" {
 
 test "a breach that's timed afresh escalates no sooner than it has lasted again" {
   var monitor = Monitor.new(freezer)
-  expect feed(edit monitor, [(0, -16), (15, -16), (20, -8), (24, -8)]) == ["15 opened"]
+  expect feed(edit monitor, [(0, -16), (15, -16), (20, -8), (24, -8)]) == ["15 opened 0.. warning"]
   expect feed(edit monitor, [(100, -8), (104, -8), (105, -8)])
     == ["100 silent (24, -8)", "100 resumed (24, -8) (100, -8)", "105 escalated"]
 }
@@ -116,7 +114,7 @@ test "a breach that's timed afresh escalates no sooner than it has lasted again"
 test "a gap that hadn't been reported is silent and resumed, ahead of the close" {
   var monitor = Monitor.new(freezer)
   expect feed(edit monitor, [(0, -16), (15, -16), (20, -22), (200, -16)]) == [
-    "15 opened",
+    "15 opened 0.. warning",
     "200 silent (20, -22)",
     "200 resumed (20, -22) (200, -16)",
     "200 closed 0..20 warning, peak (0, -16), excess 40",
@@ -126,14 +124,14 @@ test "a gap that hadn't been reported is silent and resumed, ahead of the close"
 test "wandering after a gap leaves a recovered episode open" {
   var monitor = Monitor.new(freezer)
   expect feed(edit monitor, [(0, -16), (15, -16), (20, -22), (200, -19)])
-    == ["15 opened", "200 silent (20, -22)", "200 resumed (20, -22) (200, -19)"]
+    == ["15 opened 0.. warning", "200 silent (20, -22)", "200 resumed (20, -22) (200, -19)"]
   expect monitor.current()?.end == minute(20)
 }
 
 test "a recovery that began unseen is timed from the reading that shows it" {
   var monitor = Monitor.new(freezer)
   expect feed(edit monitor, [(0, -16), (15, -16), (100, -22), (110, -22)]) == [
-    "15 opened",
+    "15 opened 0.. warning",
     "100 silent (15, -16)",
     "100 resumed (15, -16) (100, -22)",
     "110 closed 0..100 warning, peak (0, -16), excess 30, 85 unobserved",
@@ -156,7 +154,7 @@ test "stored readings withdraw a silence, and a refused one doesn't" {
   expect monitor.silent_since() == reading(0, -16)
   expect feed(edit monitor, [(10, -16)]) == ["10 withdrawn"]
   expect monitor.silent_since() is none
-  expect feed(edit monitor, [(20, -16)]) == ["20 opened"]
+  expect feed(edit monitor, [(20, -16)]) == ["20 opened 0.. warning"]
   expect monitor.current().map(summary) == "0.. warning, peak (0, -16), excess 40"
   expect monitor.tick(minute(60)) == [:silent(reading(20, -16))]
 }
@@ -193,6 +191,6 @@ test "a repeated reading is still judged while the monitor is silent" {
   var monitor = Monitor.new(freezer)
   expect feed(edit monitor, [(0, -16), (15, -19)]) == []
   expect monitor.tick(minute(46)) == [:silent(reading(15, -19))]
-  expect feed(edit monitor, [(15, -16)]) == ["15 opened"]
+  expect feed(edit monitor, [(15, -16)]) == ["15 opened 0.. warning"]
   expect monitor.silent_since() == reading(15, -16)
 }

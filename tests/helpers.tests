@@ -1,4 +1,4 @@
-// Writes readings, episodes and events in minutes and degrees, as the tickets' cases do.
+// The limits that the tests share, and readings, episodes and events in minutes and degrees.
 import excursions { Episode, Gap, Level, Limit, Monitor, Reading, Value }
 
 pub const freezer = Limit {
@@ -26,17 +26,23 @@ pub fn minute(n: Int) -> Moment { Moment.epoch() + n * 1m }
 
 pub fn reading(n: Int, value: Value) -> Reading { Reading { at: minute(n), value } }
 
+pub fn series(pairs: [(Int, Value)]) -> List<Reading> {
+  pairs.map(((n, value)) => reading(n, value))
+}
+
 fn clock(at: Moment) -> Text { "{at.seconds() / 60}" }
 
 fn point(it: Reading) -> Text {
   "({clock(it.at)}, {it.value.text().without_trailing_zeros()})"
 }
 
-pub fn summary(episode: Episode) -> Text {
+fn span(episode: Episode) -> Text {
   end = episode.end.map(clock) else ""
-  excess = episode.excess.to_float(1m)
-  text =
-    "{clock(episode.start)}..{end} {episode.worst}, peak {point(episode.peak)}, excess {excess}"
+  "{clock(episode.start)}..{end} {episode.worst}"
+}
+
+pub fn summary(episode: Episode) -> Text {
+  text = "{span(episode)}, peak {point(episode.peak)}, excess {episode.excess.to_float(1m)}"
   if episode.unobserved == 0s { return text }
   "{text}, {episode.unobserved.float_seconds() / 60.0} unobserved"
 }
@@ -47,7 +53,7 @@ pub fn feed(edit monitor: Monitor, pairs: [(Int, Value)]) -> List<Text> {
   for (n, value) in pairs {
     for event in monitor.add(reading(n, value)) {
       lines.push(match event {
-        :opened(_) => "{n} opened"
+        :opened(episode) => "{n} opened {span(episode)}"
         :escalated(_) => "{n} escalated"
         :eased(_) => "{n} eased"
         :closed(episode) => "{n} closed {summary(episode)}"
@@ -58,5 +64,13 @@ pub fn feed(edit monitor: Monitor, pairs: [(Int, Value)]) -> List<Text> {
     }
   }
 
+  lines
+}
+
+// Feeds a whole series to a new monitor, and then tells of any episode that finishing it closes.
+pub fn story(limit: Limit, pairs: [(Int, Value)]) -> List<Text> {
+  var monitor = Monitor.new(limit)
+  var lines = feed(edit monitor, pairs)
+  if monitor.finish() is some(episode) { lines.push("finished {summary(episode)}") }
   lines
 }
