@@ -1,4 +1,4 @@
-import ./tests/helpers { minute, reading, story, summary }
+import ./tests/helpers { freezer, minute, reading, series, story, summary }
 
 // It has no critical level and no longest silence, and any recovery ends a breach.
 const warning_only = Limit {
@@ -143,6 +143,11 @@ test "the peak and the excess include the time before confirmation, and every jo
   expect episode.excess.to_float(1s) == 2400.0
 }
 
+test "of two readings at one time, the first can be the peak, and the second is held" {
+  expect find_episodes(freezer, series([(0, -16), (15, -12), (15, -17), (20, -16)])).map(summary)
+    == ["0.. warning, peak (15, -12), excess 35"]
+}
+
 test "a forgotten spike leaves nothing in the next episode" {
   readings = [reading(0, 20), reading(1, -21), reading(2, -17), reading(12, -16)]
   episode = last_episode(warning_only, readings)
@@ -222,6 +227,24 @@ test "a short critical spike is the peak, but not the worst level" {
 test "a critical reading never eases an episode" {
   expect story(nested, [(0, -9), (2, -9), (3, -15), (300, -9)])
     == ["2 opened 0.. critical", "2 escalated", "finished 0.. critical, peak (0, -9), excess 918"]
+}
+
+const vaccine_fridge = Limit {
+  side: :below,
+  warning: Level { trigger: 2, recovery: 3, min_duration: 10m },
+  critical: Level { trigger: 0, recovery: 1, min_duration: 5m },
+  min_recovery: 5m,
+  max_silence: 30m,
+}
+
+test "an episode on the cold side escalates, eases and closes" {
+  pairs: List<(Int, Value)> = [(0, 1), (5, -1), (10, -2), (15, 1), (20, 1.5), (25, 3), (30, 4)]
+  expect story(vaccine_fridge, pairs) == [
+    "10 opened 0.. critical",
+    "10 escalated",
+    "20 eased",
+    "30 closed 0..25 critical, peak (10, -2), excess 47.5",
+  ]
 }
 
 test "the next episode starts as a warning again" {

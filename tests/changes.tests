@@ -214,6 +214,26 @@ test "a recovery goes on being timed through such a change" {
   expect feed(edit monitor, [(30, -22)]) == ["30 closed 0..20 warning, peak (0, -16), excess 40"]
 }
 
+test "a critical count carries on through a change of only the longest silence" {
+  var monitor = Monitor.new(freezer)
+  expect feed(edit monitor, [(0, -16), (15, -16), (20, -8)]) == ["15 opened 0.. warning"]
+  expect monitor.change_limit(slow_freezer) == []
+  expect feed(edit monitor, [(25, -8)]) == ["25 escalated"]
+  expect monitor.current().map(summary) == "0.. critical, peak (20, -8), excess 90"
+}
+
+test "a shorter silence applies at once, and a reading at its very edge withdraws it" {
+  var monitor = Monitor.new(freezer)
+  expect feed(edit monitor, [(0, -16), (15, -16)]) == ["15 opened 0.. warning"]
+  expect monitor.tick(minute(30)) == []
+  expect monitor.change_limit(Limit { ..freezer, max_silence: 10m }) == []
+  expect monitor.tick(minute(30)) == [:silent(reading(15, -16))]
+  expect feed(edit monitor, [(25, -16)]) == ["25 withdrawn"]
+  expect feed(edit monitor, [(36, -16)])
+    == ["36 silent (25, -16)", "36 resumed (25, -16) (36, -16)"]
+  expect monitor.current().map(summary) == "0.. warning, peak (0, -16), excess 50, 11 unobserved"
+}
+
 fn extent(episode: Episode) -> (Moment, Moment?, Moment) {
   (episode.start, episode.end, episode.runs_to())
 }

@@ -1,6 +1,7 @@
 // Gaps in the readings, as a user sees them.
 import excursions {
-  BadLimit, Gap, Limit, Monitor, OutOfOrder, Reading, Severity, Value, find_episodes, find_gaps,
+  BadLimit, Gap, Level, Limit, Monitor, OutOfOrder, Reading, Severity, Value, find_episodes,
+  find_gaps,
 }
 import ./helpers { feed, freezer, minute, reading, series, summary }
 
@@ -119,6 +120,24 @@ test "a gap that hadn't been reported is silent and resumed, ahead of the close"
     "200 resumed (20, -22) (200, -16)",
     "200 closed 0..20 warning, peak (0, -16), excess 40",
   ]
+}
+
+test "one reading can end a gap, close an episode, and open the next as critical" {
+  var monitor = Monitor.new(Limit {
+    ..freezer,
+    warning: Level { trigger: -18, recovery: -20 },
+    critical: Level { trigger: -10, recovery: -12 },
+  })
+
+  expect feed(edit monitor, [(0, -16), (5, -22)]) == ["0 opened 0.. warning"]
+  expect feed(edit monitor, [(100, -5)]) == [
+    "100 silent (5, -22)",
+    "100 resumed (5, -22) (100, -5)",
+    "100 closed 0..5 warning, peak (0, -16), excess 10",
+    "100 opened 100.. critical",
+    "100 escalated",
+  ]
+  expect monitor.current().map(summary) == "100.. critical, peak (100, -5), excess 0"
 }
 
 test "wandering after a gap leaves a recovered episode open" {

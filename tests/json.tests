@@ -3,7 +3,7 @@ import bytes { Bytes }
 import codec
 import excursions { Episode, Event, Excess, Gap, Reading, find_episodes }
 import json { Json }
-import ./helpers { freezer, minute, reading }
+import ./helpers { freezer, minute, reading, series }
 
 data Report is Json { episodes: List<Episode> }
 
@@ -13,6 +13,18 @@ test "an episode's unobserved time is written exactly, in seconds, and it reads 
   text = json.encode(report)
   expect report.episodes.size == 1 and text.contains(`"unobserved":5100.000001}`)
   expect json.decode<Report>(text) == report
+}
+
+test "an open episode is written with its latest time and no end, and a bad length is refused" {
+  report = Report { episodes: find_episodes(freezer, series([(0, -16), (15, -16), (25, -19)])) }
+  text = json.encode(report)
+  expect not text.contains(`"end"`)
+  expect text.contains(`"unobserved":0,"latest_at":"1970-01-01T00:25:00.000Z"`)
+
+  read_back = json.decode<Report>(text)
+  expect read_back == report
+  expect read_back.episodes.map(episode => episode.runs_to()) == [minute(25)]
+  expect json.try_decode<Report>(text.replace(`"unobserved":0`, `"unobserved":"x"`)) is none
 }
 
 // This stops compiling if a result gets a part that JSON has no form for.
