@@ -247,7 +247,7 @@ test "an episode on the cold side escalates, eases and closes" {
   ]
 }
 
-test "the next episode starts as a warning again" {
+test "the episode after a critical one starts as a warning again" {
   var monitor = Monitor.new(nested)
   for next in [reading(0, -9), reading(2, -9), reading(3, -21)] { _ = monitor.add(next) }
   expect monitor.severity() == :critical

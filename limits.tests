@@ -8,7 +8,7 @@ test "a value at the trigger isn't a breach, and one at the recovery level has r
   expect too_warm.zone(:above, -20) == :recovered
 }
 
-test "a lower limit is the mirror image" {
+test "under a lower limit, a value below the trigger is a breach, and one at it isn't" {
   expect too_cold.zone(:below, 1.999999) == :breaching
   expect too_cold.zone(:below, 2) == :wandering
   expect too_cold.zone(:below, 2.999999) == :wandering

@@ -12,7 +12,7 @@ test "a tighter limit judges only the readings that come after it" {
     == ["35 closed 15..30 warning, peak (15, -22), excess 30"]
 }
 
-test "a looser limit allows warmer readings, and after the next one, further apart" {
+test "a looser limit allows warmer readings at once, and longer silences after the next reading" {
   var monitor = Monitor.new(ice_cream)
   expect feed(edit monitor, [(0, -27)]) == []
   expect monitor.change_limit(freezer) == []
@@ -20,7 +20,7 @@ test "a looser limit allows warmer readings, and after the next one, further apa
     == ["25 silent (0, -27)", "25 resumed (0, -27) (25, -22)"]
 }
 
-test "a sensor that died before the change is reported by the new longest silence" {
+test "a sensor that died before a change is reported by the new longest silence" {
   var monitor = Monitor.new(freezer)
   expect feed(edit monitor, [(0, -27)]) == []
   expect monitor.change_limit(ice_cream) == []
@@ -53,7 +53,7 @@ test "a refused limit leaves the old one in force" {
   expect monitor.tick(minute(71)) == [:silent(reading(40, -22))]
 }
 
-test "a limit is refused as it is at the start, and the episode and the silence go on" {
+test "a change is refused for the same faults as a new monitor, and the episode and silence go on" {
   (bad, reason) = each<(Limit, BadLimit)>(
     (Limit { ..chiller, side: :above }, :recovery_beyond_trigger),
     (Limit { ..freezer, critical: ice_cream.warning }, :critical_inside_warning),
@@ -151,7 +151,7 @@ test "an outage is kept through a change to a limit with no longest silence" {
   expect feed(edit monitor, [(600, 4), (1200, 4)]) == ["600 resumed (0, -22) (600, 4)"]
 }
 
-test "that outage is kept by a monitor that's never told the time" {
+test "a change to no longest silence hides no outage from a monitor that's never told the time" {
   var monitor = Monitor.new(freezer)
   expect feed(edit monitor, [(0, -22)]) == []
   expect monitor.change_limit(chiller) == []
@@ -196,7 +196,7 @@ test "a breach carries on through a change of only the longest silence" {
   expect monitor.current().map(summary) == "0.. warning, peak (0, -16), excess 110"
 }
 
-test "an alarm stays on through such changes, and no earlier gap is decided again" {
+test "changes of only the longest silence leave an alarm on, and decide no earlier gap again" {
   var monitor = Monitor.new(freezer)
   expect feed(edit monitor, [(0, -5), (5, -5)]) == ["5 opened 0.. critical", "5 escalated"]
   expect monitor.change_limit(slow_freezer) == []
@@ -207,7 +207,7 @@ test "an alarm stays on through such changes, and no earlier gap is decided agai
   expect monitor.finish().map(summary) == "0.. critical, peak (0, -5), excess 585, 40 unobserved"
 }
 
-test "a recovery goes on being timed through such a change" {
+test "a recovery goes on being timed through a change of only the longest silence" {
   var monitor = Monitor.new(freezer)
   expect feed(edit monitor, [(0, -16), (15, -16), (20, -22)]) == ["15 opened 0.. warning"]
   expect monitor.change_limit(each(slow_freezer, Limit { ..freezer, max_silence: none })) == []

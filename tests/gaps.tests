@@ -105,7 +105,7 @@ test "a power cut is reported once, and the alarm stays critical through it" {
   ]
 }
 
-test "a breach that's timed afresh escalates no sooner than it has lasted again" {
+test "a critical breach that a gap interrupts escalates no sooner than it has lasted again" {
   var monitor = Monitor.new(freezer)
   expect feed(edit monitor, [(0, -16), (15, -16), (20, -8), (24, -8)]) == ["15 opened 0.. warning"]
   expect feed(edit monitor, [(100, -8), (104, -8), (105, -8)])

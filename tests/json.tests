@@ -60,7 +60,7 @@ test "an episode that was saved with no end and no latest time opens, and runs t
   expect archive.the_episodes.map(episode => episode.runs_to()) == [minute(5), minute(15)]
 }
 
-// Neither of these would compile if it were a `time.Seconds`.
+// Neither of these would compile if `unobserved` were a `time.Seconds`.
 fn by_start(episodes: [Episode]) -> Map<Moment, Duration> {
   unobserved = Map.of(episodes, episode => (episode.start, episode.unobserved))
   unobserved

@@ -1,4 +1,4 @@
-// Runs a year of seconds through a built monitor, whose limit is changed every hour.
+// Runs a year of seconds through a built monitor, whose levels are changed every hour.
 import excursions { Level, Limit, Monitor, Reading }
 
 const hours = 365 * 24
