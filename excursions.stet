@@ -62,6 +62,10 @@ pub OutOfOrder is Shown {
   fn text(self) -> Text { "a reading at {@at} came after one at {@previous}" }
 }
 
+fn refuse_if_late(previous: Reading, next: Reading) fails OutOfOrder {
+  if next.at < previous.at { fail OutOfOrder { at: next.at, previous: previous.at } }
+}
+
 // Follows one series of readings against one limit at a time. It's unique, since a copy could close
 // the same episode twice. Call `finish` before dropping one, or its open episode is never closed.
 pub unique type Monitor {
@@ -226,6 +230,9 @@ pub fn Monitor.add(edit self, reading: Reading) -> List<Event> fails OutOfOrder 
   // Each episode opens once and closes once.
   claim if succeeds {
     leads_to((old self).current()?.start, result, @current()?.start)
+  } by {
+    // A reading gives at most five events. Without this, a user's first build is much slower.
+    unfold leads_to((old self).current()?.start, result, @current()?.start) 6
   }
 
   claim if succeeds {
@@ -236,7 +243,11 @@ pub fn Monitor.add(edit self, reading: Reading) -> List<Event> fails OutOfOrder 
 
   // The events tell of every change of severity, and of nothing else. Only a critical reading
   // escalates, and only one that has recovered from that level eases, so no reading does both.
-  claim if succeeds { moves_alarm((old self).severity(), result, @severity()) }
+  claim if succeeds { moves_alarm((old self).severity(), result, @severity()) } by {
+    // This is for the same reason as the step for `leads_to`.
+    unfold moves_alarm((old self).severity(), result, @severity()) 6
+  }
+
   claim if succeeds {
     every event in result {
       match event {
@@ -281,48 +292,54 @@ pub fn Monitor.add(edit self, reading: Reading) -> List<Event> fails OutOfOrder 
     @earliest_start() is some(at) and at >= before
   }
 
+  if @latest is some(latest) { refuse_if_late(latest, reading) }
+
+  // The wait for this reading is over, unless it repeats the latest's time, which doesn't show that
+  // the sensor is alive.
   var events = List<Event>()
-
-  // A reading that repeats the latest's time doesn't show that the sensor is alive.
-  if @latest is some(latest) and reading.at != latest.at {
-    if gap_between(@max_silence, latest, reading) is some(gap) {
-      if not @is_silent { events.push(:silent(latest)) }
-      events.push(:resumed(gap))
-      @candidate = @candidate?.across(gap)
-    } else {
-      if @is_silent { events.push(:withdrawn) }
-      if edit @candidate is some(candidate) {
-        candidate.excess.units += @limit.excess_units(latest, reading.at)
-      }
-    }
-
+  if @latest is some(latest) and reading.at > latest.at {
+    gap = gap_between(@max_silence, latest, reading)
+    report_silence(edit events, gap, @is_silent)
+    pass_time(edit @candidate, @limit, latest, reading.at, gap)
     @is_silent = false
     @max_silence = @limit.max_silence
   }
 
   @latest = reading
   @readings = proof_only(@readings + [entry])
-  zone = @limit.warning.zone(@limit.side, reading.value)
-  if @candidate?.warning.ending(zone, reading.at, @limit.min_recovery) is some(end) {
-    if @candidate?.episode(reading.at) is some(episode) {
-      events.push(:closed(Episode { ..episode, end, latest_at: none }))
-    }
 
-    @candidate = none
+  // Its value may close one episode and then begin the next.
+  if close_if_over(edit @candidate, @limit, reading) is some(episode) {
+    events.push(:closed(episode))
   }
 
-  if @candidate is none and zone == :breaching {
-    @candidate = Candidate { warning: Breach { start: reading.at }, peak: reading }
-  }
+  if @candidate is none { @candidate = Candidate.begun_by(@limit, reading) }
 
   before = @candidate?.severity()
   if edit @candidate is some(candidate) { candidate.advance(@limit, reading) }
-  episode = @current() else return events
   after = @severity()
+  if before != after and @current() is some(episode) {
+    report_level(edit events, episode, before, after)
+  }
+
+  events
+}
+
+// Reports how a wait for a reading turned out, and first the silence, if that's news.
+fn report_silence(edit events: List<Event>, gap: Gap?, was_silent: Bool) {
+  if gap is some(found) {
+    if not was_silent { events.push(:silent(found.before)) }
+    events.push(:resumed(found))
+  } else if was_silent {
+    events.push(:withdrawn)
+  }
+}
+
+// Reports a change of level that leaves this episode open.
+fn report_level(edit events: List<Event>, episode: Episode, before: Severity?, after: Severity?) {
   if before is none { events.push(:opened(episode)) }
   if before != :critical and after == :critical { events.push(:escalated(episode)) }
   if before == :critical and after != :critical { events.push(:eased(episode)) }
-  events
 }
 
 // Tells the monitor the time, and returns `:silent` if that shows a new silence. The time isn't
@@ -432,7 +449,7 @@ pub fn Monitor.current(self) -> Episode? {
     @latest is some(latest) and episode.runs_to() == (episode.end else latest.at)
   }
 
-  (try @candidate).episode((try @latest).at)
+  (try @candidate).open_episode((try @latest).at)
 }
 
 // Returns the level that the open episode is at now, or none if no episode is open.

@@ -22,15 +22,16 @@ pub fn find_gaps(limit: Limit, readings: [Reading]) -> List<Gap> fails BadLimit 
     invariant never_goes_back(readings.first_items(i))
       and gaps == gaps_of(entries_of(limit, readings.first_items(i)))
 
-    if gap_between(limit.max_silence, readings[i - 1], readings[i]) is some(gap) { gaps.push(gap) }
+    (before, after) = (readings[i - 1], readings[i])
+    refuse_if_late(before, after)
+    if gap_between(limit.max_silence, before, after) is some(gap) { gaps.push(gap) }
   }
 
   gaps
 }
 
 // Returns the gap between a reading and the next, if there is one.
-fn gap_between(max_silence: Duration?, before: Reading, after: Reading) -> Gap? fails OutOfOrder {
-  if after.at < before.at { fail OutOfOrder { at: after.at, previous: before.at } }
+fn gap_between(max_silence: Duration?, before: Reading, after: Reading) -> Gap? {
   if is_overdue(max_silence, before, after.at) { Gap { before, after } } else { none }
 }
 
