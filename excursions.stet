@@ -70,26 +70,27 @@ fn refuse_if_late(previous: Reading, next: Reading) fails OutOfOrder {
 // the same episode twice. Call `finish` before dropping one, or its open episode is never closed.
 pub unique type Monitor {
   limit: Limit,
-  // The longest silence that's in force. It's the shortest of any limit since the latest reading's
-  // time, so that a change can't hide an outage that's under way.
-  max_silence: Duration?,
+  // The shortest `max_silence` of any limit since the latest reading's time. It can be shorter than
+  // the present limit's, so that a change can't hide an outage that's under way.
+  silence_in_force: Duration?,
   latest: Reading?,
   candidate: Candidate?,
   // Whether a silence has been reported since the latest reading's time.
   is_silent: Bool = false,
   // Every reading accepted under these levels. Only proofs see them, so they take no memory.
-  readings: ProofOnly<List<Entry>> = proof_only([]),
+  entries: ProofOnly<List<Entry>> = proof_only([]),
 }
-  claim in_time_order(@readings)
-    and (@readings.is_empty() or @readings.last()?.reading() == @latest)
+  claim entries_in_order(@entries)
+    and (@entries.is_empty() or @entries.last()?.reading() == @latest)
   claim if @candidate is some(candidate) {
     candidate.sums_up(@levels(), @stretch()) and @stretch().last()?.reading() == @latest
   } else {
     @stretch().is_empty()
   }
   claim is_sound(@limit)
-  claim is_no_longer(@max_silence, @limit.max_silence) and not is_no_longer(@max_silence, 0s)
-  claim if @latest is none { @max_silence == @limit.max_silence }
+  claim is_no_longer(@silence_in_force, @limit.max_silence)
+    and not is_no_longer(@silence_in_force, 0s)
+  claim if @latest is none { @silence_in_force == @limit.max_silence }
   claim if @is_silent { @latest is not none }
   claim if @candidate is some(candidate) {
     @latest is some(latest) and candidate.is_consistent(latest.at)
@@ -99,7 +100,7 @@ pub unique type Monitor {
 // it recovers.
 pub fn find_episodes(limit: Limit, readings: [Reading]) -> List<Episode>
     fails BadLimit | OutOfOrder {
-  claim succeeds == (is_sound(limit) and never_goes_back(readings))
+  claim succeeds == (is_sound(limit) and readings_in_order(readings))
   claim if fails BadLimit(fault) { has_fault(limit, fault) }
   claim if fails OutOfOrder { at, previous } {
     at < previous
@@ -107,9 +108,9 @@ pub fn find_episodes(limit: Limit, readings: [Reading]) -> List<Episode>
   }
 
   spec levels = levels_of(limit)
-  spec series = entries_of(limit, readings)
+  spec entries = entries_of(limit, readings)
 
-  claim if succeeds { are_all_episodes(levels, result, series) }
+  claim if succeeds { are_all_episodes(levels, result, entries) }
 
   claim if succeeds {
     every episode in result {
@@ -121,61 +122,59 @@ pub fn find_episodes(limit: Limit, readings: [Reading]) -> List<Episode>
   // in range raises no alarm, and one that stays out of range always does.
   claim if succeeds { are_apart(result, limit.min_recovery) }
   claim if succeeds
-      and (every reading in series { not breaches(limit.side, limit.warning, reading) }) {
+      and (every entry in entries { not breaches(limit.side, limit.warning, entry) }) {
     result.is_empty()
   }
 
   claim if succeeds
-      and breaching_since(levels, series) is some(since)
-      and series[series.size - 1].at - since >= limit.warning.min_duration {
+      and breaching_since(levels, entries) is some(since)
+      and entries[entries.size - 1].at - since >= limit.warning.min_duration {
     result.last() is some(episode) and episode.start <= since and episode.end is none
   }
 
   // Two incidents are never reported as one.
-  claim if succeeds { splits_at_recoveries(levels, result, series) } by {
-    recoveries_split(levels, result, series)
+  claim if succeeds { splits_at_recoveries(levels, result, entries) } by {
+    recoveries_split(levels, result, entries)
   }
 
   // No lasting breach of either level is missed, or cut in two by a brief recovery.
   claim if succeeds {
-    every severity: Severity { misses_no_breach(levels, severity, result, series) }
+    every severity: Severity { misses_no_breach(levels, severity, result, entries) }
   } by {
     // The same argument holds for each level.
-    breaches_are_covered(levels, :warning, result, series)
-    breaches_are_covered(levels, :critical, result, series)  // It's nested in the warning.
+    breaches_are_covered(levels, :warning, result, entries)
+    breaches_are_covered(levels, :critical, result, entries)  // It's nested in the warning.
   }
 
   // A breach that's too short is never reported, and never makes an episode critical.
   claim if succeeds {
-    every episode in result { is_warranted(levels, episode, series) }
+    every episode in result { is_warranted(levels, episode, entries) }
   } by {
-    episodes_are_warranted(levels, result, series)
+    episodes_are_warranted(levels, result, entries)
   }
 
   // Stock is never condemned for time that nobody observed, and none of that time is hidden.
   claim if succeeds {
-    every episode in result { counts_only_observed(levels, episode, series) }
+    every episode in result { counts_only_observed(levels, episode, entries) }
   } by {
-    episodes_are_observed(levels, result, series)
+    episodes_are_observed(levels, result, entries)
   }
 
   var monitor = Monitor.new(limit), episodes = List<Episode>()
   for i, reading in readings {
     invariant monitor.has_accepted(limit, entries_of(limit, readings[..i]), readings[..i].last())
-    invariant never_goes_back(readings[..i]) and monitor.max_silence == limit.max_silence
+    invariant readings_in_order(readings[..i]) and monitor.silence_in_force == limit.max_silence
     invariant are_apart(episodes, limit.min_recovery)
-      and are_closed_episodes(levels, episodes, monitor.readings)
+      and are_closed_episodes(levels, episodes, monitor.entries)
     invariant every episode in episodes {
       monitor.earliest_start() is some(at) and ends_by(episode, at, limit.min_recovery)
     }
 
-    invariant if breaching_since(levels, monitor.readings) is some(since) {
+    invariant if breaching_since(levels, monitor.entries) is some(since) {
       monitor.is_counting(since)
     }
 
-    invariant if (every done in monitor.readings {
-      not breaches(limit.side, limit.warning, done)
-    }) {
+    invariant if (every done in monitor.entries { not breaches(limit.side, limit.warning, done) }) {
       episodes.is_empty() and monitor.candidate is none
     }
 
@@ -199,27 +198,27 @@ pub fn Monitor.new(limit: Limit) -> Monitor fails BadLimit {
   }
 
   if limit.problem() is some(problem) { fail problem }
-  Monitor { limit, max_silence: limit.max_silence, latest: none, candidate: none }
+  Monitor { limit, silence_in_force: limit.max_silence, latest: none, candidate: none }
 }
 
 // Takes the next reading, and returns what it changed, in order. Readings may share a time, but
 // only a later one ends a silence. One that goes back in time is refused, and changes nothing.
 pub fn Monitor.add(edit self, reading: Reading) -> List<Event> fails OutOfOrder {
-  spec entry = next_entry(old @max_silence, old @readings, reading)
+  spec entry = next_entry(old @silence_in_force, old @entries, reading)
   spec is_repeat = old @latest?.at == reading.at
 
   claim fails == (old @latest is some(latest) and reading.at < latest.at)
   claim if fails OutOfOrder { at, previous } { at == reading.at and previous == old @latest?.at }
   claim if succeeds {
-    @has_accepted(old @limit, old @readings + [entry], reading)
-      and @max_silence == if is_repeat { old @max_silence } else { @limit.max_silence }
+    @has_accepted(old @limit, old @entries + [entry], reading)
+      and @silence_in_force == if is_repeat { old @silence_in_force } else { @limit.max_silence }
   } else {
     identical(self, old self)
   }
 
   // A gap is reported once, ahead of any other event. A silence ends just when a later reading
   // comes.
-  spec ahead = silence_events(old @max_silence, old @latest, old @is_silent, reading)
+  spec ahead = silence_events(old @silence_in_force, old @latest, old @is_silent, reading)
 
   claim if succeeds {
     result.first_items(ahead.size) == ahead
@@ -298,15 +297,15 @@ pub fn Monitor.add(edit self, reading: Reading) -> List<Event> fails OutOfOrder 
   // the sensor is alive.
   var events = List<Event>()
   if @latest is some(latest) and reading.at > latest.at {
-    gap = gap_between(@max_silence, latest, reading)
+    gap = gap_between(@silence_in_force, latest, reading)
     report_silence(edit events, gap, @is_silent)
     pass_time(edit @candidate, @limit, latest, reading.at, gap)
     @is_silent = false
-    @max_silence = @limit.max_silence
+    @silence_in_force = @limit.max_silence
   }
 
   @latest = reading
-  @readings = proof_only(@readings + [entry])
+  @entries = proof_only(@entries + [entry])
 
   // Its value may close one episode and then begin the next.
   if close_if_over(edit @candidate, @limit, reading) is some(episode) {
@@ -345,7 +344,9 @@ fn report_level(edit events: List<Event>, episode: Episode, before: Severity?, a
 // Tells the monitor the time, and returns `:silent` if that shows a new silence. The time isn't
 // kept, so a stored reading from before it is still accepted.
 pub fn Monitor.tick(edit self, now: Moment) -> List<Event> {
-  claim if not old @is_silent and @latest is some(last) and is_gap(@max_silence, last.at, now) {
+  claim if not old @is_silent
+      and @latest is some(last)
+      and is_gap(@silence_in_force, last.at, now) {
     result == [:silent(last)] and @silent_since() == last
   } else {
     result.is_empty() and identical(self, old self)
@@ -355,7 +356,7 @@ pub fn Monitor.tick(edit self, now: Moment) -> List<Event> {
   claim identical(self, Monitor { ..old self, is_silent: @is_silent })
 
   latest = @latest else return []
-  if @is_silent or not is_overdue(@max_silence, latest, now) { return [] }
+  if @is_silent or not is_overdue(@silence_in_force, latest, now) { return [] }
   @is_silent = true
   [:silent(latest)]
 }
@@ -374,16 +375,16 @@ pub fn Monitor.change_limit(edit self, limit: Limit) -> List<Event> fails BadLim
     if starts_afresh {
       @has_accepted(limit, [], old @latest) and @is_silent == old @is_silent
     } else {
-      identical(self, Monitor { ..old self, limit, max_silence: @max_silence })
+      identical(self, Monitor { ..old self, limit, silence_in_force: @silence_in_force })
     }
   }
 
   // A shorter silence applies at once, and a longer one waits if there's a reading to time it from.
   claim if succeeds {
     if @latest is none {
-      @max_silence == limit.max_silence
+      @silence_in_force == limit.max_silence
     } else {
-      is_shorter_of(@max_silence, old @max_silence, limit.max_silence)
+      is_shorter_of(@silence_in_force, old @silence_in_force, limit.max_silence)
     }
   }
 
@@ -418,17 +419,17 @@ pub fn Monitor.change_limit(edit self, limit: Limit) -> List<Event> fails BadLim
   keeps_levels = limit == Limit { ..@limit, max_silence: limit.max_silence }
   open = @current()
   @limit = limit
-  @max_silence = if @latest is none {
+  @silence_in_force = if @latest is none {
     limit.max_silence
   } else {
-    shorter_silence(@max_silence, limit.max_silence)
+    shorter_silence(@silence_in_force, limit.max_silence)
   }
 
   // Starting afresh here would turn off an alarm, or hide a breach, of levels that still hold.
   if keeps_levels { return [] }
 
   @candidate = none
-  @readings = proof_only([])
+  @entries = proof_only([])
   if open is some(episode) { [:closed(episode)] } else { [] }
 }
 
@@ -457,28 +458,28 @@ pub fn Monitor.severity(self) -> Severity? {
   claim result == severity_of(@levels(), @stretch())
 
   // These don't rest on that definition. An alarm is never late, and never stands down early.
-  claim if is_alarm_due(@levels(), :warning, @readings) { result is not none } by {
-    due_alarm_is_on(@levels(), :warning, @readings)
+  claim if is_alarm_due(@levels(), :warning, @entries) { result is not none } by {
+    due_alarm_is_on(@levels(), :warning, @entries)
   }
 
-  claim if is_alarm_due(@levels(), :critical, @readings) { result == :critical } by {
-    due_alarm_is_on(@levels(), :critical, @readings)
+  claim if is_alarm_due(@levels(), :critical, @entries) { result == :critical } by {
+    due_alarm_is_on(@levels(), :critical, @entries)
   }
 
   // It's never on without a lasting breach, and leaves a level once a recovered reading shows that
   // a recovery from it has lasted.
   claim if result is not none {
-    @current() is some(episode) and is_warranted(@levels(), episode, @readings)
+    @current() is some(episode) and is_warranted(@levels(), episode, @entries)
   } by {
-    if @current() is some(episode) { open_episode_is_warranted(@levels(), episode, @readings) }
+    if @current() is some(episode) { open_episode_is_warranted(@levels(), episode, @entries) }
   }
 
-  claim if result == :critical { may_be_critical(@levels(), @readings) } by {
-    critical_alarm_is_warranted(@levels(), @readings)
+  claim if result == :critical { may_be_critical(@levels(), @entries) } by {
+    critical_alarm_is_warranted(@levels(), @entries)
   }
 
-  claim if is_all_clear(@levels(), @readings) { result is none } by {
-    all_clear_ends_stretch(@levels(), @readings)
+  claim if is_all_clear(@levels(), @entries) { result is none } by {
+    all_clear_ends_stretch(@levels(), @entries)
   }
 
   (try @candidate).severity()

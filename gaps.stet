@@ -7,7 +7,7 @@ pub data Gap { before: Reading, after: Reading }
 
 // Returns the gaps of a whole series, in order. It refuses just what `find_episodes` does.
 pub fn find_gaps(limit: Limit, readings: [Reading]) -> List<Gap> fails BadLimit | OutOfOrder {
-  claim succeeds == (is_sound(limit) and never_goes_back(readings))
+  claim succeeds == (is_sound(limit) and readings_in_order(readings))
   claim if fails BadLimit(fault) { has_fault(limit, fault) }
   claim if fails OutOfOrder { at, previous } {
     at < previous
@@ -19,7 +19,7 @@ pub fn find_gaps(limit: Limit, readings: [Reading]) -> List<Gap> fails BadLimit 
   if limit.problem() is some(problem) { fail problem }
   var gaps = List<Gap>()
   for i in 1..readings.size {
-    invariant never_goes_back(readings.first_items(i))
+    invariant readings_in_order(readings.first_items(i))
       and gaps == gaps_of(entries_of(limit, readings.first_items(i)))
 
     (before, after) = (readings[i - 1], readings[i])

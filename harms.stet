@@ -9,14 +9,14 @@ part of excursions
 spec fn is_lasting_recovery(
   limit: Limit,
   level: Level,
-  readings: [Entry],
+  entries: [Entry],
   from: Int,
   to: Int,
 ) -> Bool {
-  0 <= from <= to < readings.size
-    and recovers(limit.side, level, readings[from])
-    and (every i in from..to { not breaches(limit.side, level, readings[i]) })
-    and readings[to].at - readings[from].at >= limit.min_recovery
+  0 <= from <= to < entries.size
+    and recovers(limit.side, level, entries[from])
+    and (every i in from..to { not breaches(limit.side, level, entries[i]) })
+    and entries[to].at - entries[from].at >= limit.min_recovery
 }
 
 // Whether the episode is over by one time, or doesn't start before a later one.
@@ -25,11 +25,11 @@ spec fn avoids(episode: Episode, since: Moment, until: Moment) -> Bool {
 }
 
 // Whether no episode reaches into a lasting recovery, let alone across one.
-spec fn splits_at_recoveries(limit: Limit, episodes: [Episode], readings: [Entry]) -> Bool {
-  every from in 0..readings.size {
-    every to in from..readings.size {
-      if is_lasting_recovery(limit, limit.warning, readings, from, to) {
-        every episode in episodes { avoids(episode, readings[from].at, readings[to].at) }
+spec fn splits_at_recoveries(limit: Limit, episodes: [Episode], entries: [Entry]) -> Bool {
+  every from in 0..entries.size {
+    every to in from..entries.size {
+      if is_lasting_recovery(limit, limit.warning, entries, from, to) {
+        every episode in episodes { avoids(episode, entries[from].at, entries[to].at) }
       }
     }
   }
@@ -91,25 +91,25 @@ spec fn misses_no_breach(
   limit: Limit,
   severity: Severity,
   episodes: [Episode],
-  readings: [Entry],
+  entries: [Entry],
 ) -> Bool {
   level = level_for(limit, severity) else return true
-  every stop in 0..=readings.size {
+  every stop in 0..=entries.size {
     every from in 0..stop {
-      if is_lasting_breach(limit, level, readings[from..stop]) {
-        any episode in episodes { covers(episode, severity, readings[from..stop]) }
+      if is_lasting_breach(limit, level, entries[from..stop]) {
+        any episode in episodes { covers(episode, severity, entries[from..stop]) }
       }
     }
   }
 }
 
 // Whether a lasting breach of the episode's worst level lies within it.
-spec fn is_warranted(limit: Limit, episode: Episode, readings: [Entry]) -> Bool {
+spec fn is_warranted(limit: Limit, episode: Episode, entries: [Entry]) -> Bool {
   level = level_for(limit, episode.worst) else return false
-  any stop in 0..=readings.size {
+  any stop in 0..=entries.size {
     any from in 0..stop {
-      is_lasting_breach(limit, level, readings[from..stop])
-        and covers(episode, episode.worst, readings[from..stop])
+      is_lasting_breach(limit, level, entries[from..stop])
+        and covers(episode, episode.worst, entries[from..stop])
     }
   }
 }
@@ -120,16 +120,16 @@ spec fn length_within(gap: Gap, start: Moment, end: Moment?) -> Int {
   gap.after.at.micros() - gap.before.at.micros()
 }
 
-spec fn gap_time_within(readings: [Entry], start: Moment, end: Moment?) -> Int {
-  gaps_of(readings).sum(gap => length_within(gap, start, end))
+spec fn gap_time_within(entries: [Entry], start: Moment, end: Moment?) -> Int {
+  gaps_of(entries).sum(gap => length_within(gap, start, end))
 }
 
 // Whether the episode's unobserved time is that of the series' gaps within it, and its excess is no
 // more than its peak could have built up in the rest of its time.
-spec fn counts_only_observed(limit: Limit, episode: Episode, readings: [Entry]) -> Bool {
-  last = readings.last() else return false
+spec fn counts_only_observed(limit: Limit, episode: Episode, entries: [Entry]) -> Bool {
+  last = entries.last() else return false
   length = (episode.end else last.at).micros() - episode.start.micros()
-  unobserved = gap_time_within(readings, episode.start, episode.end)
+  unobserved = gap_time_within(entries, episode.start, episode.end)
   furthest = past(limit.side, episode.peak.value, limit.warning.trigger)
   episode.unobserved.micros() == unobserved
     and episode.excess.units <= furthest * (length - unobserved)
@@ -138,42 +138,42 @@ spec fn counts_only_observed(limit: Limit, episode: Episode, readings: [Entry]) 
 // The rest is about a live alarm, as of the last reading.
 
 // Whether there's been a lasting breach of one level, and no lasting recovery since it began.
-spec fn is_alarm_due(limit: Limit, severity: Severity, readings: [Entry]) -> Bool {
+spec fn is_alarm_due(limit: Limit, severity: Severity, entries: [Entry]) -> Bool {
   level = level_for(limit, severity) else return false
-  any stop in 0..=readings.size {
+  any stop in 0..=entries.size {
     any from in 0..stop {
-      is_lasting_breach(limit, level, readings[from..stop])
-        and not has_lasting_recovery(limit, level, readings[from..])
+      is_lasting_breach(limit, level, entries[from..stop])
+        and not has_lasting_recovery(limit, level, entries[from..])
     }
   }
 }
 
 // Whether a recovery that began at or after a position has lasted, up to a recovered reading.
-spec fn has_cleared(limit: Limit, level: Level, readings: [Entry], after: Int) -> Bool {
-  any from in after..readings.size {
-    any to in from..readings.size {
-      is_lasting_recovery(limit, level, readings, from, to)
-        and recovers(limit.side, level, readings[to])
+spec fn has_cleared(limit: Limit, level: Level, entries: [Entry], after: Int) -> Bool {
+  any from in after..entries.size {
+    any to in from..entries.size {
+      is_lasting_recovery(limit, level, entries, from, to)
+        and recovers(limit.side, level, entries[to])
     }
   }
 }
 
 // Whether there's been a lasting critical breach that hasn't cleared.
-spec fn may_be_critical(limit: Limit, readings: [Entry]) -> Bool {
+spec fn may_be_critical(limit: Limit, entries: [Entry]) -> Bool {
   level = limit.critical else return false
-  any stop in 0..=readings.size {
+  any stop in 0..=entries.size {
     any from in 0..stop {
-      is_lasting_breach(limit, level, readings[from..stop])
-        and not has_cleared(limit, level, readings, stop)
+      is_lasting_breach(limit, level, entries[from..stop])
+        and not has_cleared(limit, level, entries, stop)
     }
   }
 }
 
 // Whether the last reading is recovered, and ends a lasting recovery from the warning level.
-spec fn is_all_clear(limit: Limit, readings: [Entry]) -> Bool {
-  readings.last() is some(last)
+spec fn is_all_clear(limit: Limit, entries: [Entry]) -> Bool {
+  entries.last() is some(last)
     and recovers(limit.side, limit.warning, last)
-    and any from in 0..readings.size {
-      is_lasting_recovery(limit, limit.warning, readings, from, readings.size - 1)
+    and any from in 0..entries.size {
+      is_lasting_recovery(limit, limit.warning, entries, from, entries.size - 1)
     }
 }

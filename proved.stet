@@ -1,7 +1,7 @@
 // This file is only here for its proofs. The package's users can't import it.
 import ./excursions {
   Episode, Event, Gap, Limit, Monitor, Reading, entries_of, find_gaps, gaps_of, is_no_longer,
-  is_shorter_of, is_sound, leads_to, levels_of, never_goes_back,
+  is_shorter_of, is_sound, leads_to, levels_of, readings_in_order,
 }
 
 pub type Call = add(Reading) | tick(Moment) | change_limit(Limit)
@@ -59,7 +59,7 @@ pub fn each_gap_is_reported_once(limit: Limit, calls: [Call]) -> Bool {
     invariant monitor.has_limit(limit)
       and monitor.silence_in_force() == limit.max_silence
       and monitor.latest_reading() == accepted.last()
-      and never_goes_back(accepted)
+      and readings_in_order(accepted)
       and reported == gaps_of(entries_of(limit, accepted))
 
     match call {

@@ -14,12 +14,12 @@ internal data Entry { at: Moment, value: Value, follows_gap: Bool }
 
 spec fn Entry.reading(self) -> Reading { Reading { at: @at, value: @value } }
 
-spec fn breaches(side: Side, level: Level, reading: Entry) -> Bool {
-  past(side, reading.value, level.trigger) > 0
+spec fn breaches(side: Side, level: Level, entry: Entry) -> Bool {
+  past(side, entry.value, level.trigger) > 0
 }
 
-spec fn recovers(side: Side, level: Level, reading: Entry) -> Bool {
-  past(side, reading.value, level.recovery) <= 0
+spec fn recovers(side: Side, level: Level, entry: Entry) -> Bool {
+  past(side, entry.value, level.recovery) <= 0
 }
 
 // Whether more than the longest silence passes between two times.
@@ -84,33 +84,35 @@ spec fn has_fault(limit: Limit, fault: BadLimit) -> Bool {
   }
 }
 
-internal spec fn never_goes_back(readings: [Reading]) -> Bool {
+// Whether no reading is dated before the one ahead of it.
+internal spec fn readings_in_order(readings: [Reading]) -> Bool {
   every i in 1..readings.size { readings[i - 1].at <= readings[i].at }
 }
 
-// The same, of entries.
-spec fn in_time_order(readings: [Entry]) -> Bool {
-  every i in 1..readings.size { readings[i - 1].at <= readings[i].at }
+// Whether no entry is dated before the one ahead of it.
+spec fn entries_in_order(entries: [Entry]) -> Bool {
+  every i in 1..entries.size { entries[i - 1].at <= entries[i].at }
 }
 
-// Whether an episode has ended, not before it began, and at least `gap` before the given time.
-spec fn ends_by(episode: Episode, time: Moment, gap: Duration) -> Bool {
-  episode.end is some(end) and episode.start <= end and time - end >= gap
+// Whether an episode has ended, not before it began, and at least `min_recovery` before the
+// given time.
+spec fn ends_by(episode: Episode, time: Moment, min_recovery: Duration) -> Bool {
+  episode.end is some(end) and episode.start <= end and time - end >= min_recovery
 }
 
-// Whether the episodes are in order, never overlap, and have at least `gap` between them.
-spec fn are_apart(episodes: [Episode], gap: Duration) -> Bool {
+// Whether the episodes are in order, never overlap, and have at least `min_recovery` between them.
+spec fn are_apart(episodes: [Episode], min_recovery: Duration) -> Bool {
   every j in 0..episodes.size {
-    every i in 0..j { ends_by(episodes[i], episodes[j].start, gap) }
+    every i in 0..j { ends_by(episodes[i], episodes[j].start, min_recovery) }
   }
 }
 
 // The time since which every reading has been breaching, with no gap, or none if the last one
 // isn't.
-spec fn breaching_since(limit: Limit, readings: [Entry]) -> Moment? {
-  last = readings.last() else return none
+spec fn breaching_since(limit: Limit, entries: [Entry]) -> Moment? {
+  last = entries.last() else return none
   if not breaches(limit.side, limit.warning, last) { return none }
-  earlier = readings[..readings.size - 1]
+  earlier = entries[..entries.size - 1]
   if last.follows_gap { return last.at }
   breaching_since(limit, earlier) else last.at
 }
@@ -174,31 +176,31 @@ spec fn silence_events(
 }
 
 // Every gap of a series, in order.
-internal spec fn gaps_of(readings: [Entry]) -> [Gap] {
-  if readings.size < 2 { return [] }
-  (before, after) = (readings[readings.size - 2], readings[readings.size - 1])
-  earlier = gaps_of(readings[..readings.size - 1])
+internal spec fn gaps_of(entries: [Entry]) -> [Gap] {
+  if entries.size < 2 { return [] }
+  (before, after) = (entries[entries.size - 2], entries[entries.size - 1])
+  earlier = gaps_of(entries[..entries.size - 1])
   if not after.follows_gap { return earlier }
   earlier + [Gap { before: before.reading(), after: after.reading() }]
 }
 
 // Whether these are the monitor's limit, the readings that it has accepted under those levels,
 // and its latest reading under any.
-spec fn Monitor.has_accepted(self, limit: Limit, readings: [Entry], latest: Reading?) -> Bool {
-  @limit == limit and @readings == readings and @latest == latest
+spec fn Monitor.has_accepted(self, limit: Limit, entries: [Entry], latest: Reading?) -> Bool {
+  @limit == limit and @entries == entries and @latest == latest
 }
 
 internal spec fn Monitor.has_limit(self, limit: Limit) -> Bool { @limit == limit }
 
 internal spec fn Monitor.levels(self) -> Limit { levels_of(@limit) }
 
-internal spec fn Monitor.silence_in_force(self) -> Duration? { @max_silence }
+internal spec fn Monitor.silence_in_force(self) -> Duration? { @silence_in_force }
 
 internal spec fn Monitor.latest_reading(self) -> Reading? { @latest }
 
 // Whether two monitors have the same limit, and have accepted the same readings under it.
 internal spec fn Monitor.judges_like(self, other: Monitor) -> Bool {
-  @limit == other.limit and @readings == other.readings
+  @limit == other.limit and @entries == other.entries
 }
 
 // The earliest that an episode which hasn't been closed yet could start.

@@ -6,57 +6,57 @@ proof fn alarm_stays_on(
   limit: Limit,
   severity: Severity,
   level: Level,
-  readings: [Entry],
+  entries: [Entry],
   from: Int,
   stop: Int,
 ) {
-  require is_sound(limit), level_for(limit, severity) == level, in_time_order(readings)
-  require 0 <= from < stop <= readings.size, is_lasting_breach(limit, level, readings[from..stop])
-  require not has_lasting_recovery(limit, level, readings[from..])
+  require is_sound(limit), level_for(limit, severity) == level, entries_in_order(entries)
+  require 0 <= from < stop <= entries.size, is_lasting_breach(limit, level, entries[from..stop])
+  require not has_lasting_recovery(limit, level, entries[from..])
 
-  spec stretch = open_stretch(limit, readings)
+  spec stretch = open_stretch(limit, entries)
 
   claim has_lasted(limit, level, stretch)
   claim recovery_start(limit.side, level, stretch)
-    == recovery_start(limit.side, level, readings[from..])
+    == recovery_start(limit.side, level, entries[from..])
   claim if severity == :critical { is_critical(limit, stretch) }
 
-  decreases readings.size
+  decreases entries.size
 
-  if stop < readings.size {
-    earlier = without_last(readings)
-    lasting_recovery_grows(limit, level, readings[from..])
+  if stop < entries.size {
+    earlier = without_last(entries)
+    lasting_recovery_grows(limit, level, entries[from..])
     alarm_stays_on(limit, severity, level, earlier, from, stop)
     stretch_is_suffix(limit, earlier)
     recoveries_nest(limit, severity, level, open_stretch(limit, earlier))
   } else {
-    breach_is_counted(limit, severity, level, readings, from)
+    breach_is_counted(limit, severity, level, entries, from)
   }
 }
 
-proof fn due_alarm_is_on(limit: Limit, severity: Severity, readings: [Entry]) {
-  require is_sound(limit), in_time_order(readings)
+proof fn due_alarm_is_on(limit: Limit, severity: Severity, entries: [Entry]) {
+  require is_sound(limit), entries_in_order(entries)
 
-  spec now = severity_of(limit, open_stretch(limit, readings))
+  spec now = severity_of(limit, open_stretch(limit, entries))
 
-  claim if is_alarm_due(limit, severity, readings) { now == severity or now == :critical }
+  claim if is_alarm_due(limit, severity, entries) { now == severity or now == :critical }
 
   level = level_for(limit, severity) else return
-  prove every stop in 0..=readings.size {
+  prove every stop in 0..=entries.size {
     every from in 0..stop {
-      if is_lasting_breach(limit, level, readings[from..stop])
-          and not has_lasting_recovery(limit, level, readings[from..]) {
+      if is_lasting_breach(limit, level, entries[from..stop])
+          and not has_lasting_recovery(limit, level, entries[from..]) {
         now == severity or now == :critical
       }
     }
   } by {
-    alarm_stays_on(limit, severity, level, readings, from, stop)
+    alarm_stays_on(limit, severity, level, entries, from, stop)
   }
 }
 
 // While a run is critical, any recovery that cleared came before the last confirmation.
 proof fn cleared_before_confirmed(limit: Limit, level: Level, run: [Entry], from: Int, to: Int) {
-  require is_sound(limit), limit.critical == level, in_time_order(run), is_critical(limit, run)
+  require is_sound(limit), limit.critical == level, entries_in_order(run), is_critical(limit, run)
   require is_lasting_recovery(limit, level, run, from, to), recovers(limit.side, level, run[to])
 
   claim from < confirmed_size(limit, level, run)
@@ -80,49 +80,49 @@ proof fn critical_has_lasted(limit: Limit, run: [Entry]) {
   if run.size > 0 { critical_has_lasted(limit, without_last(run)) }
 }
 
-proof fn critical_alarm_is_warranted(limit: Limit, readings: [Entry]) {
-  require is_sound(limit), in_time_order(readings)
+proof fn critical_alarm_is_warranted(limit: Limit, entries: [Entry]) {
+  require is_sound(limit), entries_in_order(entries)
 
-  spec stretch = open_stretch(limit, readings)
+  spec stretch = open_stretch(limit, entries)
 
-  claim if is_critical(limit, stretch) { may_be_critical(limit, readings) }
+  claim if is_critical(limit, stretch) { may_be_critical(limit, entries) }
 
   level = limit.critical else return
   if not is_critical(limit, stretch) { return }
-  stretch_is_suffix(limit, readings)
+  stretch_is_suffix(limit, entries)
   critical_has_lasted(limit, stretch)
-  offset = readings.size - stretch.size
+  offset = entries.size - stretch.size
   stop = confirmed_size(limit, level, stretch)
   confirmed_breach_lasted(limit, level, stretch[..stop])
-  prove every from in offset + stop..readings.size {
-    every to in from..readings.size {
-      if is_lasting_recovery(limit, level, readings, from, to) {
-        not recovers(limit.side, level, readings[to])
+  prove every from in offset + stop..entries.size {
+    every to in from..entries.size {
+      if is_lasting_recovery(limit, level, entries, from, to) {
+        not recovers(limit.side, level, entries[to])
       }
     }
   } by {
-    if recovers(limit.side, level, readings[to]) {
+    if recovers(limit.side, level, entries[to]) {
       cleared_before_confirmed(limit, level, stretch, from - offset, to - offset)
     }
   }
 
-  prove not has_cleared(limit, level, readings, offset + stop)
+  prove not has_cleared(limit, level, entries, offset + stop)
 }
 
-proof fn all_clear_ends_stretch(limit: Limit, readings: [Entry]) {
-  require is_sound(limit), in_time_order(readings)
+proof fn all_clear_ends_stretch(limit: Limit, entries: [Entry]) {
+  require is_sound(limit), entries_in_order(entries)
 
-  claim if is_all_clear(limit, readings) { open_stretch(limit, readings).is_empty() }
+  claim if is_all_clear(limit, entries) { open_stretch(limit, entries).is_empty() }
 
-  last = readings.last() else return
-  earlier = without_last(readings)
+  last = entries.last() else return
+  earlier = without_last(entries)
   before = open_stretch(limit, earlier)
   if before.is_empty() { return }
   stretch_is_suffix(limit, earlier)
   recovery_is_past(limit.side, limit.warning, before)
   offset = earlier.size - before.size
   prove every from in 0..earlier.size {
-    if is_lasting_recovery(limit, limit.warning, readings, from, earlier.size) {
+    if is_lasting_recovery(limit, limit.warning, entries, from, earlier.size) {
       outlasts(limit, limit.warning, before, last)
     }
   } by {

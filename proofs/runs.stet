@@ -53,7 +53,7 @@ spec fn recovery_position(side: Side, level: Level, run: [Entry]) -> Int {
 }
 
 proof fn recovery_began_by(side: Side, level: Level, run: [Entry], from: Int) {
-  require in_time_order(run), 0 <= from < run.size, recovers(side, level, run[from])
+  require entries_in_order(run), 0 <= from < run.size, recovers(side, level, run[from])
   require every i in from..run.size { not breaches(side, level, run[i]) }
 
   claim recovery_start(side, level, run) is some(since) and since <= run[from].at
@@ -75,7 +75,7 @@ spec fn outlasts(limit: Limit, level: Level, run: [Entry], next: Entry) -> Bool 
 }
 
 proof fn lasting_recovery_grows(limit: Limit, level: Level, run: [Entry]) {
-  require in_time_order(run), run.size > 0
+  require entries_in_order(run), run.size > 0
 
   spec earlier = without_last(run)
   spec last = run[run.size - 1]

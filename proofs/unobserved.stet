@@ -2,44 +2,46 @@
 
 part of excursions
 
-proof fn gap_time_grows(readings: [Entry], start: Moment, end: Moment?) {
-  require readings.size > 1
+proof fn gap_time_grows(entries: [Entry], start: Moment, end: Moment?) {
+  require entries.size > 1
 
-  spec last = readings[readings.size - 1]
-  spec gap = Gap { before: readings[readings.size - 2].reading(), after: last.reading() }
+  spec last = entries[entries.size - 1]
+  spec gap = Gap { before: entries[entries.size - 2].reading(), after: last.reading() }
 
-  claim gap_time_within(readings, start, end)
-    == gap_time_within(without_last(readings), start, end)
+  claim gap_time_within(entries, start, end)
+    == gap_time_within(without_last(entries), start, end)
       + if last.follows_gap { length_within(gap, start, end) } else { 0 }
 }
 
 // No gap reaches past the last reading.
-proof fn gaps_are_past(limit: Limit, readings: [Entry], start: Moment, now: Moment) {
-  require is_sound(limit), in_time_order(readings), readings.last() is some(last) and last.at <= now
+proof fn gaps_are_past(limit: Limit, entries: [Entry], start: Moment, now: Moment) {
+  require is_sound(limit),
+    entries_in_order(entries),
+    entries.last() is some(last) and last.at <= now
 
-  claim gap_time_within(readings, now, none) == 0
-  claim gap_time_within(readings, start, now) == gap_time_within(readings, start, none)
+  claim gap_time_within(entries, now, none) == 0
+  claim gap_time_within(entries, start, now) == gap_time_within(entries, start, none)
 
-  if readings.size > 1 { gaps_are_past(limit, without_last(readings), start, now) }
+  if entries.size > 1 { gaps_are_past(limit, without_last(entries), start, now) }
 }
 
-proof fn gaps_are_counted(limit: Limit, readings: [Entry], from: Int) {
-  require is_sound(limit), in_time_order(readings), 0 <= from < readings.size
+proof fn gaps_are_counted(limit: Limit, entries: [Entry], from: Int) {
+  require is_sound(limit), entries_in_order(entries), 0 <= from < entries.size
 
-  spec run = readings[from..]
-  spec start = readings[from].at
+  spec run = entries[from..]
+  spec start = entries[from].at
   spec end = recovery_start(limit.side, limit.warning, run)
 
-  claim time_in_gaps(run) == gap_time_within(readings, start, none)
-  claim time_unobserved(limit, run) == gap_time_within(readings, start, end)
+  claim time_in_gaps(run) == gap_time_within(entries, start, none)
+  claim time_unobserved(limit, run) == gap_time_within(entries, start, end)
 
-  decreases readings.size
+  decreases entries.size
 
-  gaps_are_past(limit, readings, start, readings[readings.size - 1].at)
+  gaps_are_past(limit, entries, start, entries[entries.size - 1].at)
   if run.size > 1 {
-    gaps_are_counted(limit, without_last(readings), from)
+    gaps_are_counted(limit, without_last(entries), from)
     recovery_is_past(limit.side, limit.warning, without_last(run))
-    gap_time_grows(readings, start, none)
+    gap_time_grows(entries, start, none)
   }
 }
 
@@ -50,9 +52,9 @@ proof fn product_grows(furthest: Int, distance: Int, so_far: Int, step: Int) {
 }
 
 proof fn excess_is_bounded(limit: Limit, run: [Entry], furthest: Int) {
-  require is_sound(limit), in_time_order(run), run.size > 0, furthest >= 0
-  require every reading in run {
-    past(limit.side, reading.value, limit.warning.trigger) <= furthest
+  require is_sound(limit), entries_in_order(run), run.size > 0, furthest >= 0
+  require every entry in run {
+    past(limit.side, entry.value, limit.warning.trigger) <= furthest
   }
 
   spec start = run[0].at.micros()
@@ -76,30 +78,30 @@ proof fn excess_is_bounded(limit: Limit, run: [Entry], furthest: Int) {
   }
 }
 
-proof fn latest_episode_is_observed(limit: Limit, episode: Episode, readings: [Entry], from: Int) {
-  require is_sound(limit), in_time_order(readings), 0 <= from < readings.size
-  require describes(limit, episode, readings[from..])
+proof fn latest_episode_is_observed(limit: Limit, episode: Episode, entries: [Entry], from: Int) {
+  require is_sound(limit), entries_in_order(entries), 0 <= from < entries.size
+  require describes(limit, episode, entries[from..])
 
-  claim counts_only_observed(limit, episode, readings)
+  claim counts_only_observed(limit, episode, entries)
 
-  gaps_are_counted(limit, readings, from)
+  gaps_are_counted(limit, entries, from)
   furthest = past(limit.side, episode.peak.value, limit.warning.trigger)
-  excess_is_bounded(limit, readings[from..], furthest)
+  excess_is_bounded(limit, entries[from..], furthest)
 }
 
-proof fn closed_episodes_are_observed(limit: Limit, episodes: [Episode], readings: [Entry]) {
-  require is_sound(limit), in_time_order(readings), are_closed_episodes(limit, episodes, readings)
+proof fn closed_episodes_are_observed(limit: Limit, episodes: [Episode], entries: [Entry]) {
+  require is_sound(limit), entries_in_order(entries), are_closed_episodes(limit, episodes, entries)
 
-  claim every episode in episodes { counts_only_observed(limit, episode, readings) }
+  claim every episode in episodes { counts_only_observed(limit, episode, entries) }
 
-  decreases readings.size
+  decreases entries.size
 
-  last = readings.last() else return
-  earlier = without_last(readings)
-  closed = closed_earlier(limit, episodes, readings)
+  last = entries.last() else return
+  earlier = without_last(entries)
+  closed = closed_earlier(limit, episodes, entries)
   closed_episodes_are_observed(limit, closed, earlier)
   closed_episodes_are_past(limit, closed, earlier)
-  prove every episode in closed { counts_only_observed(limit, episode, readings) }
+  prove every episode in closed { counts_only_observed(limit, episode, entries) }
 
   before = open_stretch(limit, earlier)
   if closes_episode(limit, before, last) and episodes.last() is some(episode) {
@@ -109,29 +111,29 @@ proof fn closed_episodes_are_observed(limit: Limit, episodes: [Episode], reading
       latest_episode_is_observed(limit, episode, earlier, from)
       recovery_is_past(limit.side, limit.warning, before)
     } else {
-      latest_episode_is_observed(limit, episode, readings, from)
+      latest_episode_is_observed(limit, episode, entries, from)
     }
   }
 }
 
-proof fn open_episode_is_observed(limit: Limit, episode: Episode, readings: [Entry]) {
-  spec stretch = open_stretch(limit, readings)
+proof fn open_episode_is_observed(limit: Limit, episode: Episode, entries: [Entry]) {
+  spec stretch = open_stretch(limit, entries)
 
-  require is_sound(limit), in_time_order(readings), describes(limit, episode, stretch)
+  require is_sound(limit), entries_in_order(entries), describes(limit, episode, stretch)
 
-  claim counts_only_observed(limit, episode, readings)
+  claim counts_only_observed(limit, episode, entries)
 
-  stretch_is_suffix(limit, readings)
-  latest_episode_is_observed(limit, episode, readings, readings.size - stretch.size)
+  stretch_is_suffix(limit, entries)
+  latest_episode_is_observed(limit, episode, entries, entries.size - stretch.size)
 }
 
-proof fn episodes_are_observed(limit: Limit, episodes: [Episode], readings: [Entry]) {
-  require is_sound(limit), in_time_order(readings), are_all_episodes(limit, episodes, readings)
+proof fn episodes_are_observed(limit: Limit, episodes: [Episode], entries: [Entry]) {
+  require is_sound(limit), entries_in_order(entries), are_all_episodes(limit, episodes, entries)
 
-  claim every episode in episodes { counts_only_observed(limit, episode, readings) }
+  claim every episode in episodes { counts_only_observed(limit, episode, entries) }
 
-  closed_episodes_are_observed(limit, closed_only(limit, episodes, readings), readings)
-  if is_episode(limit, open_stretch(limit, readings)) and episodes.last() is some(episode) {
-    open_episode_is_observed(limit, episode, readings)
+  closed_episodes_are_observed(limit, closed_only(limit, episodes, entries), entries)
+  if is_episode(limit, open_stretch(limit, entries)) and episodes.last() is some(episode) {
+    open_episode_is_observed(limit, episode, entries)
   }
 }

@@ -15,7 +15,7 @@ spec fn breach_position(limit: Limit, level: Level, run: [Entry]) -> Int {
 // All of the time that's counted was spent out. A recovery in it can only have lasted if the
 // readings have been wandering since, and then the next one that isn't stops the count.
 proof fn counted_time_is_out(limit: Limit, level: Level, run: [Entry]) {
-  require is_sound_level(limit.side, level), limit.min_recovery >= 0s, in_time_order(run)
+  require is_sound_level(limit.side, level), limit.min_recovery >= 0s, entries_in_order(run)
   require time_in_breach(limit, level, run) is not none
 
   spec from = breach_position(limit, level, run)
@@ -41,7 +41,7 @@ proof fn counted_time_is_out(limit: Limit, level: Level, run: [Entry]) {
 }
 
 proof fn confirmed_breach_lasted(limit: Limit, level: Level, run: [Entry]) {
-  require is_sound_level(limit.side, level), limit.min_recovery >= 0s, in_time_order(run)
+  require is_sound_level(limit.side, level), limit.min_recovery >= 0s, entries_in_order(run)
   require confirms(limit, level, run)
 
   spec from = breach_position(limit, level, run)
@@ -61,7 +61,7 @@ spec fn confirmed_size(limit: Limit, level: Level, run: [Entry]) -> Int {
 }
 
 proof fn stretch_is_warranted(limit: Limit, episode: Episode, stretch: [Entry]) {
-  require is_sound(limit), in_time_order(stretch)
+  require is_sound(limit), entries_in_order(stretch)
   require is_episode(limit, stretch), describes(limit, episode, stretch)
 
   claim is_warranted(limit, episode, stretch)
@@ -80,24 +80,24 @@ proof fn stretch_is_warranted(limit: Limit, episode: Episode, stretch: [Entry]) 
   prove covers(episode, episode.worst, stretch[from..stop])
 }
 
-proof fn warranted_by_part(limit: Limit, episode: Episode, readings: [Entry], a: Int, b: Int) {
-  require 0 <= a <= b <= readings.size, is_warranted(limit, episode, readings[a..b])
+proof fn warranted_by_part(limit: Limit, episode: Episode, entries: [Entry], a: Int, b: Int) {
+  require 0 <= a <= b <= entries.size, is_warranted(limit, episode, entries[a..b])
 
-  claim is_warranted(limit, episode, readings)
+  claim is_warranted(limit, episode, entries)
 }
 
-proof fn closed_episodes_are_warranted(limit: Limit, episodes: [Episode], readings: [Entry]) {
-  require is_sound(limit), in_time_order(readings), are_closed_episodes(limit, episodes, readings)
+proof fn closed_episodes_are_warranted(limit: Limit, episodes: [Episode], entries: [Entry]) {
+  require is_sound(limit), entries_in_order(entries), are_closed_episodes(limit, episodes, entries)
 
-  claim every episode in episodes { is_warranted(limit, episode, readings) }
+  claim every episode in episodes { is_warranted(limit, episode, entries) }
 
-  decreases readings.size
+  decreases entries.size
 
-  last = readings.last() else return
-  earlier = without_last(readings)
-  closed = closed_earlier(limit, episodes, readings)
+  last = entries.last() else return
+  earlier = without_last(entries)
+  closed = closed_earlier(limit, episodes, entries)
   closed_episodes_are_warranted(limit, closed, earlier)
-  prove every episode in closed { is_warranted(limit, episode, readings) }
+  prove every episode in closed { is_warranted(limit, episode, entries) }
 
   before = open_stretch(limit, earlier)
   if closes_episode(limit, before, last) and episodes.last() is some(episode) {
@@ -105,30 +105,30 @@ proof fn closed_episodes_are_warranted(limit: Limit, episodes: [Episode], readin
     stretch = closed_stretch(limit, before, last)
     from = earlier.size - before.size
     stretch_is_warranted(limit, episode, stretch)
-    warranted_by_part(limit, episode, readings, from, from + stretch.size)
+    warranted_by_part(limit, episode, entries, from, from + stretch.size)
   }
 }
 
-proof fn open_episode_is_warranted(limit: Limit, episode: Episode, readings: [Entry]) {
-  spec stretch = open_stretch(limit, readings)
+proof fn open_episode_is_warranted(limit: Limit, episode: Episode, entries: [Entry]) {
+  spec stretch = open_stretch(limit, entries)
 
-  require is_sound(limit), in_time_order(readings)
+  require is_sound(limit), entries_in_order(entries)
   require is_episode(limit, stretch), describes(limit, episode, stretch)
 
-  claim is_warranted(limit, episode, readings)
+  claim is_warranted(limit, episode, entries)
 
-  stretch_is_suffix(limit, readings)
+  stretch_is_suffix(limit, entries)
   stretch_is_warranted(limit, episode, stretch)
-  warranted_by_part(limit, episode, readings, readings.size - stretch.size, readings.size)
+  warranted_by_part(limit, episode, entries, entries.size - stretch.size, entries.size)
 }
 
-proof fn episodes_are_warranted(limit: Limit, episodes: [Episode], readings: [Entry]) {
-  require is_sound(limit), in_time_order(readings), are_all_episodes(limit, episodes, readings)
+proof fn episodes_are_warranted(limit: Limit, episodes: [Episode], entries: [Entry]) {
+  require is_sound(limit), entries_in_order(entries), are_all_episodes(limit, episodes, entries)
 
-  claim every episode in episodes { is_warranted(limit, episode, readings) }
+  claim every episode in episodes { is_warranted(limit, episode, entries) }
 
-  closed_episodes_are_warranted(limit, closed_only(limit, episodes, readings), readings)
-  if is_episode(limit, open_stretch(limit, readings)) and episodes.last() is some(episode) {
-    open_episode_is_warranted(limit, episode, readings)
+  closed_episodes_are_warranted(limit, closed_only(limit, episodes, entries), entries)
+  if is_episode(limit, open_stretch(limit, entries)) and episodes.last() is some(episode) {
+    open_episode_is_warranted(limit, episode, entries)
   }
 }
