@@ -245,3 +245,21 @@ with repeats and with changes of limit. That a monitor takes constant memory, an
 each call, was only measured by hand, up to 150 million readings, and as many changes and ticks.
 
 **Checked at run time:** `to_float` panics if its unit isn't positive.
+
+## Finding your way in the source
+Start with excursions.stet, which has the calls, each with its claims above its code. Its helpers are
+in limits.stet, breaches.stet, candidates.stet, excess.stet, gaps.stet and episode_json.stet. No code
+runs from the files below, which are best read in this order.
+
+| File | What it holds |
+|-|-|
+| rules.stet | It defines the basic terms of the claims, about readings, limits and events. |
+| stretches.stet | It defines what the episodes of a series are, a reading at a time. |
+| harms.stet | It says what must never happen to a user, without using that definition. |
+| monitor_state.stet | It says how a monitor's private fields follow that definition. |
+| proved.stet | It proves the rules that span several calls, by making those calls. |
+| proofs/ | Its lemmas show that the definition rules out the harms. Open them when a proof fails. |
+
+The tests are in excursions.tests, limits.tests and tests/, where helpers.tests has what they share
+and model.tests has the slow model. The scripts in test/ use the built package. To check a change,
+run `stet prove --thorough` and then `stet test --thorough --scripts`.

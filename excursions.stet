@@ -8,7 +8,13 @@ import format
 import json { Json }
 import time
 
-part limits, breaches, candidates, excess, gaps, episode_json, rules, stretches, harms
+// The rest of the code.
+part limits, breaches, candidates, excess, gaps, episode_json
+
+// The terms that the claims are written in, in the order to read them. README.md has a guide.
+part rules, stretches, harms, monitor_state
+
+// The lemmas that lead from stretches.stet to harms.stet.
 part proofs/series, proofs/splitting, proofs/runs, proofs/missed, proofs/warranted, proofs/alarms
 part proofs/unobserved
 

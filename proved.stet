@@ -1,4 +1,5 @@
-// This file is only here for its proofs. The package's users can't import it.
+// The rules that span several calls of a monitor. Each function makes the calls as a user would,
+// and is proved to return true. This file is only here for its proofs, and users can't import it.
 import ./excursions {
   Episode, Event, Gap, Limit, Monitor, Reading, entries_of, find_gaps, gaps_of, is_no_longer,
   is_shorter_of, is_sound, leads_to, levels_of, readings_in_order,

@@ -1,5 +1,5 @@
-// The terms that the claims are written in. They're never compiled, and call none of the code that
-// they judge.
+// The basic terms of the claims, about readings, limits and events. Read this before the other
+// files of terms. They're never compiled, and call none of the code that they judge.
 
 part of excursions
 
@@ -117,15 +117,6 @@ spec fn breaching_since(limit: Limit, entries: [Entry]) -> Moment? {
   breaching_since(limit, earlier) else last.at
 }
 
-// Whether the monitor is counting all of the time from `since` on as a breach.
-spec fn Monitor.is_counting(self, since: Moment) -> Bool {
-  @candidate?.warning is some(breach)
-    and @latest is some(latest)
-    and breach.recovered_at is none
-    and since - breach.start >= breach.paused
-    and if latest.at - since >= @limit.warning.min_duration { breach.is_confirmed }
-}
-
 // Whether the events lead from one open episode to another, each known by its start. An episode can
 // only open when none is open, and only the open one can escalate, ease or close.
 pub spec fn leads_to(open: Moment?, events: [Event], after: Moment?) -> Bool {
@@ -182,39 +173,4 @@ internal spec fn gaps_of(entries: [Entry]) -> [Gap] {
   earlier = gaps_of(entries[..entries.size - 1])
   if not after.follows_gap { return earlier }
   earlier + [Gap { before: before.reading(), after: after.reading() }]
-}
-
-// Whether these are the monitor's limit, the readings that it has accepted under those levels,
-// and its latest reading under any.
-spec fn Monitor.has_accepted(self, limit: Limit, entries: [Entry], latest: Reading?) -> Bool {
-  @limit == limit and @entries == entries and @latest == latest
-}
-
-internal spec fn Monitor.has_limit(self, limit: Limit) -> Bool { @limit == limit }
-
-internal spec fn Monitor.levels(self) -> Limit { levels_of(@limit) }
-
-internal spec fn Monitor.silence_in_force(self) -> Duration? { @silence_in_force }
-
-internal spec fn Monitor.latest_reading(self) -> Reading? { @latest }
-
-// Whether two monitors have the same limit, and have accepted the same readings under it.
-internal spec fn Monitor.judges_like(self, other: Monitor) -> Bool {
-  @limit == other.limit and @entries == other.entries
-}
-
-// The earliest that an episode which hasn't been closed yet could start.
-internal spec fn Monitor.earliest_start(self) -> Moment? {
-  @candidate?.warning.start else @latest?.at
-}
-
-// What a candidate's fields have to do with each other. The bounds keep the sums from
-// overflowing.
-spec fn Candidate.is_consistent(self, now: Moment) -> Bool {
-  @warning.start <= now
-    and (if @warning.recovered_at is some(at) { @warning.start <= at <= now })
-    and (if @critical?.is_confirmed == true { @worst == :critical })
-    and 0s <= @warning.paused <= (@warning.recovered_at else now) - @warning.start
-    and 0s <= @gap_time <= now - @warning.start
-    and 0 <= @excess.units <= (1 << 64) * (now.micros() - @warning.start.micros())
 }

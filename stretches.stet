@@ -1,5 +1,5 @@
 // What the episodes of a series are, in terms of its readings alone. The claims hold a monitor,
-// which keeps no readings, to this definition. Like the rules, it's never compiled.
+// which keeps no readings, to this definition. Like rules.stet, it's never compiled.
 
 part of excursions
 
@@ -179,45 +179,4 @@ spec fn are_all_episodes(limit: Limit, episodes: [Episode], entries: [Entry]) ->
   episodes.last() is some(episode)
     and describes(limit, episode, stretch)
     and are_closed_episodes(limit, episodes[..episodes.size - 1], entries)
-}
-
-// The rest says how a monitor's fields sum up its stretch.
-
-spec fn Monitor.stretch(self) -> [Entry] { open_stretch(@levels(), @entries) }
-
-spec fn is_timed_by(limit: Limit, level: Level, breach: Breach?, stretch: [Entry]) -> Bool {
-  time = time_in_breach(limit, level, stretch)
-  timed = breach else return time is none
-  last = stretch.last() else return false
-  timed.recovered_at == recovery_start(limit.side, level, stretch)
-    and timed.paused >= 0s
-    and time is some(micros)
-    and micros >= 0
-    and micros
-      == (timed.recovered_at else last.at).micros() - timed.start.micros() - timed.paused.micros()
-    and (timed.recovered_at else last.at) <= last.at
-}
-
-spec fn Candidate.sums_up(self, limit: Limit, stretch: [Entry]) -> Bool {
-  opaque  // This shortens the proof of `Monitor.add`.
-
-  stretch.first() is some(first)
-    and breaches(limit.side, limit.warning, first)
-    and @warning.start == first.at
-    and @warning.recovered_at == recovery_start(limit.side, limit.warning, stretch)
-    and (is_episode(limit, stretch) or is_timed_by(limit, limit.warning, @warning, stretch))
-    and (@worst == :critical or @warning.is_confirmed == has_lasted(limit, limit.warning, stretch))
-    and (@worst == :critical) == was_critical(limit, stretch)
-    and (@critical?.is_confirmed == true) == is_critical(limit, stretch)
-    and (if limit.critical is some(level) {
-      if @critical is some(breach) and breach.is_confirmed {
-        breach.recovered_at == recovery_start(limit.side, level, stretch)
-      } else {
-        is_timed_by(limit, level, @critical, stretch)
-      }
-    })
-    and is_peak(limit.side, @peak, stretch)
-    and @excess.units == total_excess(limit, stretch)
-    and @gap_time.micros() == time_in_gaps(stretch)
-    and @unobserved.micros() == time_unobserved(limit, stretch)
 }
