@@ -78,8 +78,8 @@ pub unique type Monitor {
   limit: Limit,
   // The shortest `max_silence` of any limit since the latest reading's time. It can be shorter than
   // the present limit's, so that a change can't hide an outage that's under way.
-  silence_in_force: Duration?,
-  latest: Reading?,
+  internal readonly silence_in_force: Duration?,
+  internal readonly latest: Reading?,
   candidate: Candidate?,
   // Whether a silence has been reported since the latest reading's time.
   is_silent: Bool = false,

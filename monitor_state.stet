@@ -1,6 +1,5 @@
 // What a monitor's private fields mean, in the terms of rules.stet and stretches.stet. The claims
-// on Monitor keep this true after every call. It's never compiled, and it's the only file of terms
-// that a change to those fields has to touch.
+// on Monitor keep this true after every call. Like those, it's never compiled.
 
 part of excursions
 
@@ -13,10 +12,6 @@ spec fn Monitor.has_accepted(self, limit: Limit, entries: [Entry], latest: Readi
 internal spec fn Monitor.has_limit(self, limit: Limit) -> Bool { @limit == limit }
 
 internal spec fn Monitor.levels(self) -> Limit { levels_of(@limit) }
-
-internal spec fn Monitor.silence_in_force(self) -> Duration? { @silence_in_force }
-
-internal spec fn Monitor.latest_reading(self) -> Reading? { @latest }
 
 // Whether two monitors have the same limit, and have accepted the same readings under it.
 internal spec fn Monitor.judges_like(self, other: Monitor) -> Bool {

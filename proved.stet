@@ -49,17 +49,20 @@ fn gaps_in(events: [Event]) -> List<Gap> {
   events.filter_map(event => if event is :resumed(gap) { gap } else { none })
 }
 
+pub type CallUnderOneLimit = add(Reading) | tick(Moment)
+
 // Makes any calls under one limit, and returns whether the gaps that were reported are just those
-// of the accepted readings, in order.
-pub fn each_gap_is_reported_once(limit: Limit, calls: [Call]) -> Bool {
+// that `find_gaps` lists for the accepted readings, in order. That takes only one limit, so gaps
+// across a change are left to `no_outage_is_hidden`.
+pub fn each_gap_is_reported_once(limit: Limit, calls: [CallUnderOneLimit]) -> Bool {
   claim succeeds == is_sound(limit)
   claim if succeeds { result }
 
   var monitor = Monitor.new(limit), accepted = List<Reading>(), reported = List<Gap>()
   for call in calls {
     invariant monitor.has_limit(limit)
-      and monitor.silence_in_force() == limit.max_silence
-      and monitor.latest_reading() == accepted.last()
+      and monitor.silence_in_force == limit.max_silence
+      and monitor.latest == accepted.last()
       and readings_in_order(accepted)
       and reported == gaps_of(entries_of(limit, accepted))
 
@@ -74,7 +77,6 @@ pub fn each_gap_is_reported_once(limit: Limit, calls: [Call]) -> Bool {
         accepted.push(reading)
         reported += gaps_in(events)
       }
-      :change_limit(_) => {}
     }
   }
 
@@ -96,9 +98,9 @@ pub fn no_outage_is_hidden(limit: Limit, calls: [Call]) -> Bool {
   var monitor = Monitor.new(limit), latest: Reading? = none
   var in_force = limit, given: List<Limit> = [limit]
   for call in calls {
-    invariant monitor.has_limit(in_force) and monitor.latest_reading() == latest
-    invariant every one in given { is_no_longer(monitor.silence_in_force(), one.max_silence) }
-    invariant any one in given { one.max_silence == monitor.silence_in_force() }
+    invariant monitor.has_limit(in_force) and monitor.latest == latest
+    invariant every one in given { is_no_longer(monitor.silence_in_force, one.max_silence) }
+    invariant any one in given { one.max_silence == monitor.silence_in_force }
 
     match call {
       :tick(now) => {
@@ -141,8 +143,8 @@ pub fn the_time_changes_no_episode(limit: Limit, calls: [Call]) -> Bool {
 
   var told = Monitor.new(limit), untold = Monitor.new(limit)
   for call in calls {
-    invariant told.judges_like(untold) and told.latest_reading() == untold.latest_reading()
-    invariant told.silence_in_force() == untold.silence_in_force()
+    invariant told.judges_like(untold) and told.latest == untold.latest
+    invariant told.silence_in_force == untold.silence_in_force
 
     match call {
       :tick(now) => if closing(told.tick(now)) is not none { return false }
@@ -176,45 +178,40 @@ pub fn the_time_changes_no_episode(limit: Limit, calls: [Call]) -> Bool {
 // its past is the time of its latest reading, and the longest silence that was in force.
 pub fn no_reading_is_judged_again(
   take changed: Monitor,
-  latest_at: Moment?,
-  max_silence: Duration?,
   limit: Limit,
   readings: [Reading],
 ) -> Bool {
   proved require changed.levels() != levels_of(limit)
-  proved require latest_at == changed.latest_reading()?.at
-  proved require max_silence == changed.silence_in_force()
   claim succeeds == is_sound(limit)
   claim if succeeds { result }
 
+  (earlier_at, earlier_silence) = (changed.latest?.at, changed.silence_in_force)
   _ = changed.change_limit(limit)
   var fresh = Monitor.new(limit)
   if changed.current() is not none or changed.severity() is not none { return false }
   for reading in readings {
     invariant changed.judges_like(fresh)
     invariant fresh.has_limit(limit)
-    invariant if fresh.latest_reading() is some(latest) {
-      changed.latest_reading() == latest
-        and changed.silence_in_force() == fresh.silence_in_force()
-        and if latest_at is some(at) {
+    invariant if fresh.latest is some(latest) {
+      changed.latest == latest
+        and changed.silence_in_force == fresh.silence_in_force
+        and if earlier_at is some(at) {
           at <= latest.at
-            and if at == latest.at { is_no_longer(fresh.silence_in_force(), max_silence) }
+            and if at == latest.at { is_no_longer(fresh.silence_in_force, earlier_silence) }
         }
     } else {
-      changed.latest_reading()?.at == latest_at
-        and if latest_at is not none {
-          is_shorter_of(changed.silence_in_force(), max_silence, limit.max_silence)
+      changed.latest?.at == earlier_at
+        and if earlier_at is not none {
+          is_shorter_of(changed.silence_in_force, earlier_silence, limit.max_silence)
         }
     }
 
     events = changed.add(reading) catch _ { continue }
     if closing(events) != closing(fresh.add(reading)) { return false }
 
-    // That silence holds until a later reading, so the new monitor has to be given it too.
-    if reading.at == latest_at {
-      _ = fresh.change_limit(Limit { ..limit, max_silence })
-      _ = fresh.change_limit(limit)
-    }
+    // A reading at the same time doesn't end the earlier silence's wait, so that still decides the
+    // next gap, and the new monitor has to be held to it too.
+    if reading.at == earlier_at { shorten_next_wait(edit fresh, limit, earlier_silence) }
 
     if changed.current() != fresh.current() or changed.severity() != fresh.severity() {
       return false
@@ -222,6 +219,14 @@ pub fn no_reading_is_judged_again(
   }
 
   true
+}
+
+// Holds a monitor to a shorter silence until its next reading with a later time, and leaves it with
+// the limit that it has. No one call does that. The first change applies the silence at once, and
+// the second restores the limit, whose own longer silence then has to wait.
+fn shorten_next_wait(edit monitor: Monitor, limit: Limit, max_silence: Duration?) {
+  _ = monitor.change_limit(Limit { ..limit, max_silence })
+  _ = monitor.change_limit(limit)
 }
 
 // Makes any calls, and returns false if an episode starts before the time that the one ahead of it
