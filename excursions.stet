@@ -116,6 +116,7 @@ pub fn find_episodes(limit: Limit, readings: [Reading]) -> List<Episode>
   spec levels = levels_of(limit)
   spec entries = entries_of(limit, readings)
 
+  // The episodes are exactly those that stretches.stet defines.
   claim if succeeds { are_all_episodes(levels, result, entries) }
 
   claim if succeeds {
@@ -124,14 +125,11 @@ pub fn find_episodes(limit: Limit, readings: [Reading]) -> List<Episode>
     }
   }
 
-  // These don't rest on that definition. One incident is never reported as two, a value that stays
-  // in range raises no alarm, and one that stays out of range always does.
+  // The rest are stated without stretches.stet, so they can't share a mistake in its definition.
+  // One incident is never reported as two.
   claim if succeeds { are_apart(result, limit.min_recovery) }
-  claim if succeeds
-      and (every entry in entries { not breaches(limit.side, limit.warning, entry) }) {
-    result.is_empty()
-  }
 
+  // A value that stays out of range always raises an alarm.
   claim if succeeds
       and breaching_since(levels, entries) is some(since)
       and entries[entries.size - 1].at - since >= limit.warning.min_duration {
@@ -159,6 +157,12 @@ pub fn find_episodes(limit: Limit, readings: [Reading]) -> List<Episode>
     episodes_are_warranted(levels, result, entries)
   }
 
+  // It follows that a value that stays in range raises no alarm.
+  claim if succeeds
+      and (every entry in entries { not breaches(limit.side, limit.warning, entry) }) {
+    result.is_empty()
+  }
+
   // Stock is never condemned for time that nobody observed, and none of that time is hidden.
   claim if succeeds {
     every episode in result { counts_only_observed(levels, episode, entries) }
@@ -178,10 +182,6 @@ pub fn find_episodes(limit: Limit, readings: [Reading]) -> List<Episode>
 
     invariant if breaching_since(levels, monitor.entries) is some(since) {
       monitor.is_counting(since)
-    }
-
-    invariant if (every done in monitor.entries { not breaches(limit.side, limit.warning, done) }) {
-      episodes.is_empty() and monitor.candidate is none
     }
 
     // A reading closes at most one episode.
@@ -463,7 +463,8 @@ pub fn Monitor.current(self) -> Episode? {
 pub fn Monitor.severity(self) -> Severity? {
   claim result == severity_of(@levels(), @stretch())
 
-  // These don't rest on that definition. An alarm is never late, and never stands down early.
+  // The rest are stated without stretches.stet, which defines `severity_of`. An alarm is never
+  // late, and never stands down early.
   claim if is_alarm_due(@levels(), :warning, @entries) { result is not none } by {
     due_alarm_is_on(@levels(), :warning, @entries)
   }

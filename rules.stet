@@ -23,7 +23,7 @@ spec fn recovers(side: Side, level: Level, entry: Entry) -> Bool {
 }
 
 // Whether more than the longest silence passes between two times.
-internal spec fn is_gap(max_silence: Duration?, since: Moment, until: Moment) -> Bool {
+spec fn is_gap(max_silence: Duration?, since: Moment, until: Moment) -> Bool {
   max_silence is some(longest) and until.micros() - since.micros() > longest.micros()
 }
 

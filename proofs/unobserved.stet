@@ -14,15 +14,13 @@ proof fn gap_time_grows(entries: [Entry], start: Moment, end: Moment?) {
 }
 
 // No gap reaches past the last reading.
-proof fn gaps_are_past(limit: Limit, entries: [Entry], start: Moment, now: Moment) {
-  require is_sound(limit),
-    entries_in_order(entries),
-    entries.last() is some(last) and last.at <= now
+proof fn gaps_are_past(entries: [Entry], start: Moment, now: Moment) {
+  require entries_in_order(entries), entries.last() is some(last) and last.at <= now
 
   claim gap_time_within(entries, now, none) == 0
   claim gap_time_within(entries, start, now) == gap_time_within(entries, start, none)
 
-  if entries.size > 1 { gaps_are_past(limit, without_last(entries), start, now) }
+  if entries.size > 1 { gaps_are_past(without_last(entries), start, now) }
 }
 
 proof fn gaps_are_counted(limit: Limit, entries: [Entry], from: Int) {
@@ -37,7 +35,7 @@ proof fn gaps_are_counted(limit: Limit, entries: [Entry], from: Int) {
 
   decreases entries.size
 
-  gaps_are_past(limit, entries, start, entries[entries.size - 1].at)
+  gaps_are_past(entries, start, entries[entries.size - 1].at)
   if run.size > 1 {
     gaps_are_counted(limit, without_last(entries), from)
     recovery_is_past(limit.side, limit.warning, without_last(run))
