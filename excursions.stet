@@ -310,6 +310,8 @@ pub fn Monitor.add(edit self, reading: Reading) -> List<Event> fails OutOfOrder 
     @silence_in_force = @limit.max_silence
   }
 
+  // This step only shortens the proof, which a user's first build repeats.
+  prove events == ahead
   @latest = reading
   @entries = proof_only(@entries + [entry])
 
@@ -322,6 +324,9 @@ pub fn Monitor.add(edit self, reading: Reading) -> List<Event> fails OutOfOrder 
 
   before = @candidate?.severity()
   if edit @candidate is some(candidate) { candidate.advance(@limit, reading) }
+
+  // This step only shortens the proof too.
+  prove @stretch() == next_stretch(@levels(), (old self).stretch(), entry)
   after = @severity()
   if before != after and @current() is some(episode) {
     report_level(edit events, episode, before, after)
