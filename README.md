@@ -1,10 +1,13 @@
 # excursions
-Turns noisy readings into the episodes that they spent outside a limit. A freezer that hovers around
--18 °C gets one episode and not a hundred, with its start, end, peak, worst level and total excess.
-It can also report the gaps where a sensor went quiet, and not guess across them.
+This package turns noisy readings into the episodes that they spent outside a limit. A freezer that
+hovers around -18 °C gets one episode and not a hundred, with its start, end, peak, worst level and
+total excess. The package can also report the gaps where a sensor went quiet, and not guess across
+them. It uses no ports, not even the clock.
 
-Add it to a Stet project with `stet add PATH/TO/excursions local/excursions`. It uses no ports, not
-even the clock.
+## Finding the episodes of a series
+Add the package to a Stet project with `stet add PATH/TO/excursions local/excursions`. The first
+time, that takes about a minute. Then save this program as src/main.stet, and run it with
+`stet run src/main.stet`. It prints the lines below it.
 
 ```stet
 import local/excursions { Level, Limit, Reading, Value, find_episodes }
@@ -36,8 +39,24 @@ warning from 1970-01-01T00:50:00.000Z to 1970-01-01T01:05:00.000Z (not recovered
 peak -12.000000, 60 degree-minutes
 ```
 
+## How readings become episodes
+- A reading is *breaching* if it's beyond the trigger, *recovered* if it's at the recovery level or
+  better, and otherwise *wandering*. Wandering continues the breach or recovery that came before it.
+- An episode **opens** at a breaching reading, once the time in breach has reached `min_duration`.
+  Brief recoveries pause that count. The **start** is the first breaching reading's time.
+- It **closes** at the first breaching or recovered reading that shows a recovery to have lasted
+  `min_recovery`. The **end** is when that recovery began. It's none if no recovery was seen, which
+  needn't mean that the episode is still going on. So report the time that it **runs to**.
+- The critical level is timed in the same way, by its own trigger, recovery and `min_duration`. Once
+  it's confirmed, the **worst** level is critical, and the episode opens if it hadn't yet. It has
+  **escalated**, and **eases** at a reading that's back at the critical recovery level, once that
+  recovery has lasted `min_recovery`.
+- The **peak** is the reading furthest beyond the limit, or the first of several. The **excess** is
+  the distance beyond the warning trigger multiplied by time, with each reading held until the next.
+
+## The calls
 For live readings use a `Monitor`, as [demo/main.stet](demo/main.stet) does. It takes constant time
-and memory. For a range with two sides, such as 2 to 8 °C, use one limit `:above` and one `:below`.
+and memory.
 
 | Call | What it does |
 |-|-|
@@ -55,37 +74,24 @@ and memory. For a range with two sides, such as 2 to 8 °C, use one limit `:abov
 
 A limit fails with `BadLimit` if its levels aren't nested, a duration is negative, or `max_silence`
 is zero or less. A reading that goes back in time fails with `OutOfOrder`. Neither changes anything,
-so catch them and carry on. Call `finish` before you drop or replace a monitor, or its open episode
-is never closed.
+so catch them and carry on. Call `finish` before you drop or replace a monitor, or restart your
+program, or its open episode is never closed.
 
 A `Value` is an exact decimal with six places, up to about ±9 trillion. Make one with
 `Value.read(text)` or `Value.from_float(x, :half_even)`, which return none for what doesn't fit, such
 as NaN. `from_float` rounds to six places, but `read` returns none if it would have to round.
 
-Episodes, gaps and events can go in your own `is Json` records, but limits can't. An episode's
-`unobserved` is a `Duration`, which is written exactly, in seconds. An episode with no end has the
-time that it runs to as `latest_at`, and one that was saved without that runs to its peak. If your
-record says `is_saved`, and was accepted before episodes had an `unobserved`, `stet check` asks you
-to confirm once, by `stet accept … :same`, that old data reads as it did. It does.
-
-## How readings become episodes
-- A reading is *breaching* if it's beyond the trigger, *recovered* if it's at the recovery level or
-  better, and otherwise *wandering*. Wandering continues the breach or recovery that came before it.
-- An episode **opens** at a breaching reading, once the time in breach has reached `min_duration`.
-  Brief recoveries pause that count. The **start** is the first breaching reading's time.
-- It **closes** at the first breaching or recovered reading that shows a recovery to have lasted
-  `min_recovery`. The **end** is when that recovery began. It's none if no recovery was seen, which
-  needn't mean that the episode is still going on. So report the time that it **runs to**.
-- The critical level is timed in the same way, by its own trigger, recovery and `min_duration`. Once
-  it's confirmed, the **worst** level is critical, and the episode opens if it hadn't yet. It has
-  **escalated**, and **eases** at a reading that's back at the critical recovery level, once that
-  recovery has lasted `min_recovery`.
-- The **peak** is the reading furthest beyond the limit, or the first of several. The **excess** is
-  the distance beyond the warning trigger multiplied by time, with each reading held until the next.
-
-Time alone never moves an episode on. If your sensor reports only changes, give its last value with a
-new time on a timer, but only while you know that it's alive, or its outages are hidden. If its clock
-can jump ahead, check each time first, since every earlier one is refused after that.
+## Advice on limits and readings
+- For a range with two sides, such as 2 to 8 °C, use one limit `:above` and one `:below`.
+- Set `max_silence`, the longest silence, to several times the interval between readings. Otherwise
+  a few lost readings make a gap, and a gap forgets a breach that hasn't opened an episode.
+- Round a float to the sensor's own places first. A 32-bit 100.3 becomes 100.300003, which breaches
+  a trigger of 100.3. For one place, write
+  `Value.from_float(F64(x), :half_even)?.round(1, :half_even)`.
+- Time alone never moves an episode on. If your sensor reports only changes, give its last value with
+  a new time on a timer, but only while you know that it's alive, or its outages are hidden.
+- If a sensor's clock can jump ahead, check each time first. A reading from the far future is
+  accepted, and every earlier one is refused after that.
 
 ## Gaps
 There's a **gap** between two consecutive accepted readings that are more than `max_silence` apart.
@@ -170,62 +176,38 @@ no reading since 1970-01-01T00:05:00.000Z
 - A bad limit is refused as it is by `Monitor.new`, and the old one stays in force. Giving the limit
   that's already in force does nothing, so it's safe to reload your settings on a timer.
 
-## What's proved
-For every series under any one limit:
-- Episodes never overlap, and are at least `min_recovery` apart.
-- If you call `finish`, each episode is opened once and closed exactly once (proved.stet).
-- A wandering reading never opens or closes an episode, though its time counts toward doing so.
-- The episodes are exactly those that the rules above define (stretches.stet), each with the right
-  start, end, peak, worst level, excess, unobserved time and time that it runs to. That holds for
-  `find_episodes` and for a `Monitor`.
-- `severity()` is the level that those rules define, and the events report each change of it once.
-  Only a critical reading escalates, and only one that's back at the critical recovery level eases.
-- `find_gaps` lists every gap and nothing else, and a monitor reports just those as resumed, once
-  each and in order (proved.stet).
-- A silence is reported just when the table above says. The very next accepted reading with a later
-  time resumes or withdraws it, ahead of its other events. One with the same time doesn't, and a
-  refused reading changes nothing.
-- Telling a monitor the time never changes its episodes, its level or its gaps (proved.stet).
-- Only bad limits and readings that go back in time are refused, and the refusal names a real fault.
-- No sum overflows.
+## Saving results
+Episodes, gaps and events can go in your own `is Json` records, but limits can't. An episode's
+`unobserved` is a `Duration`, which is written exactly, in seconds. An episode with no end has the
+time that it runs to as `latest_at`.
 
-The definition of an episode goes a reading at a time, as the code does, so the two could share a
-mistake. These are stated without it (harms.stet and rules.stet). A *lasting breach* runs from one
-breaching reading to another, with no gap and only brief recoveries between, and takes at least
-`min_duration`. Time spent wandering in breach counts toward that, and those recoveries don't.
-- `find_episodes` misses no lasting breach, wherever it is. Each lies within one episode, whose
-  worst level is critical if the breach was. If the series ends with nothing but breaching readings
-  for the warning's `min_duration`, with no gap, its last episode has no end.
-- Each episode holds a lasting breach of its worst level, so a shorter one is never reported, and
-  a gap never confirms one.
-- Each episode from `find_episodes` counts every gap within it as unobserved, and no other time. Its
-  excess is no more than its peak could have built up in the rest of its time.
-- No episode reaches into a recovery that has lasted `min_recovery`.
-- `severity()` is at least a lasting breach's level, from the reading that completes the breach
-  until a recovery from that level has lasted.
-- An alarm is never on without a lasting breach of one level or the other, and never critical
-  without a critical one. It leaves a level once a recovered reading shows that a recovery from that
-  level has lasted.
+Episodes that were saved by earlier versions still open. One with no end and no `latest_at` runs to
+its peak. If your record says `is_saved`, and was accepted before episodes had an `unobserved`,
+`stet check` asks you to confirm once, by `stet accept … :same`, that old data reads as it did. It
+does.
 
-And however often a monitor's limit is changed:
-- What's said above of a monitor's episodes and levels holds from each change of more than
-  `max_silence` to the next, with each gap as it was decided when its second reading came.
-- No reading's value is judged by a later limit. After such a change, the episodes and the level are
-  those of a new monitor that's given only the readings accepted since, and any shorter
-  `max_silence` that still holds (proved.stet).
-- A change is refused just when the limit is bad, and then nothing changes. Giving the limit that's
-  already in force does nothing either.
-- A change of only `max_silence` reports nothing, and leaves the open episode, the level and all
-  that's being timed as they were.
-- Any other change closes the open episode, if there is one, and reports nothing else.
-- No episode starts before the time that the one ahead of it runs to (proved.stet).
-- If you call `finish`, each episode is closed exactly once, and telling the time changes no
-  episode, level or gap (proved.stet).
-- The latest reading and a reported silence are kept. A wait for a reading is reported as a gap,
-  once, just if it's too long for one of the limits that were in force during it. A monitor that's
-  told a time that late is silent (proved.stet).
+## What's proved and what's tested
+For every series, the episodes, levels, gaps, silences and refusals are proved to follow the rules
+above, both for a whole series and for a `Monitor`. No sum overflows. However the limit is changed
+and whatever times a monitor is told, episodes never overlap, no outage is hidden, and each episode
+is closed exactly once, provided that you call `finish`. The rules for episodes and levels hold from
+each change of more than `max_silence` to the next, with each gap as it was decided when its second
+reading came.
 
-**Where the proofs stop.**
+The proofs define an episode a reading at a time, as the code does, so the two could share a mistake.
+These are therefore proved as well, and are stated without that definition:
+- Wandering never opens or closes an episode, though its time counts toward doing so.
+- `find_episodes` misses no lasting breach, reports no shorter one, and splits episodes at every
+  lasting recovery. It counts each gap within an episode as unobserved, and the excess is no more
+  than the peak could have built up in the rest of the time.
+- A monitor's alarm is on from the reading that completes a lasting breach until a recovery has
+  lasted. It's never on without a lasting breach, or critical without a critical one.
+
+A *lasting breach* runs from one breaching reading to another, with no gap and only brief recoveries
+between, and takes at least `min_duration`. Time spent wandering in breach counts toward that, and
+those recoveries don't.
+
+**The proofs have these limits.**
 - A breach is measured to its last breaching reading. One that only reaches `min_duration` in the
   silence or the wandering after that isn't reported, or if it's critical, doesn't raise the level.
 - A breach can't last across a gap. So if the readings are always more than `max_silence` apart, a
@@ -237,14 +219,15 @@ And however often a monitor's limit is changed:
   wandering can keep it on, and lone critical spikes can keep it critical.
 - The compiler refuses to copy a `Monitor` or finish it twice, but doesn't make you finish it.
 
-**Only tested:** the words of a refusal, that the calls all name the same fault if there are several,
-the conversion by `to_float`, that JSON reads back equal, that episodes saved by earlier versions
-open, and the examples above, which a script runs from a new project. The tests also compare the
-package with a slow model at every call, and run a year of one-second readings: plain, with outages,
-with repeats and with changes of limit. That a monitor takes constant memory, and constant time for
-each call, was only measured by hand, up to 150 million readings, and as many changes and ticks.
+**Some things are only tested.** They are the words of a refusal, that the calls all name the same
+fault if there are several, the conversion by `to_float`, that JSON reads back equal, that episodes
+saved by earlier versions open, and the examples above, which a script runs from a new project. The
+tests also compare the package with a slow model at every call, and run a year of one-second
+readings: plain, with outages, with repeats and with changes of limit. That a monitor takes constant
+memory, and constant time for each call, was only measured by hand, up to 150 million readings, and
+as many changes and ticks.
 
-**Checked at run time:** `to_float` panics if its unit isn't positive.
+**One thing is checked at run time:** `to_float` panics if its unit isn't positive.
 
 ## Finding your way in the source
 Start with excursions.stet, which has the calls, each with its claims above its code. Its helpers are

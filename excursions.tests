@@ -334,6 +334,15 @@ test "a critical spike that ends a lasting recovery keeps the alarm critical, or
     == ["5 opened 0.. critical", "5 escalated", "20 closed 0..10 critical, peak (0, -9), excess 90"]
 }
 
+test "a 32-bit float at the trigger is a breach, unless it's rounded to the sensor's places" {
+  limit = Limit { side: :above, warning: Level { trigger: 100.3, recovery: 100 } }
+  x: F32 = 100.3
+  value = Value.from_float(F64(x), :half_even) else panic("that fits")
+  rounded = value.round(1, :half_even) else panic("that fits")
+  expect value == 100.300003 and find_episodes(limit, [reading(0, value)]).size == 1
+  expect find_episodes(limit, [reading(0, rounded)]) == []
+}
+
 test "one reading from the far future is accepted, and the true ones after it are refused" {
   var monitor = Monitor.new(watchful)
   _ = monitor.add(reading(0, -17))
