@@ -189,19 +189,20 @@ does.
 ## What's proved and what's tested
 For every series, the episodes, levels, gaps, silences and refusals are proved to follow the rules
 above, both for a whole series and for a `Monitor`. No sum overflows. However the limit is changed
-and whatever times a monitor is told, episodes never overlap, no outage is hidden, and each episode
-is closed exactly once, provided that you call `finish`. The rules for episodes and levels hold from
-each change of more than `max_silence` to the next, with each gap as it was decided when its second
-reading came.
+and whatever times a monitor is told, episodes never overlap, each gap is reported once, and each
+episode is closed exactly once, provided that you call `finish`. The rules for episodes and levels
+hold from each change of more than `max_silence` to the next, with each gap as it was decided when
+its second reading came.
 
 The proofs define an episode a reading at a time, as the code does, so the two could share a mistake.
 These are therefore proved as well, and are stated without that definition:
 - Wandering never opens or closes an episode, though its time counts toward doing so.
 - `find_episodes` misses no lasting breach, reports no shorter one, and splits episodes at every
-  lasting recovery. It counts each gap within an episode as unobserved, and the excess is no more
-  than the peak could have built up in the rest of the time.
-- A monitor's alarm is on from the reading that completes a lasting breach until a recovery has
-  lasted. It's never on without a lasting breach, or critical without a critical one.
+  lasting recovery, so they're at least `min_recovery` apart. It counts each gap within an episode as
+  unobserved, and the excess is no more than the peak could have built up in the rest of the time.
+- A monitor's alarm is at least at a lasting breach's level, from the reading that completes the
+  breach until a recovery from that level has lasted. It's never on without a lasting breach, or
+  critical without a critical one.
 
 A *lasting breach* runs from one breaching reading to another, with no gap and only brief recoveries
 between, and takes at least `min_duration`. Time spent wandering in breach counts toward that, and
